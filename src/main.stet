@@ -1,7 +1,9 @@
+import ./farm { Farm }
 import ./jobs
 
 fn main() {
+  farm = Farm.new(:newcomer)
   for job in jobs.farm_jobs {
-    Console.print("{job.noun}: {job.stages().map(stage => stage.task).join(", ")}")
+    if farm.next_stage(job) is some(stage) { Console.print("{job.noun}: {stage.task}") }
   }
 }

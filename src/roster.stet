@@ -1,0 +1,69 @@
+// Who works where in one week. All work goes through here, and nobody can be booked twice on a day.
+import ./calendar { Day }
+import ./jobs { Stage }
+import ./people { Household, Person, Skill }
+
+pub type Task = stage(Stage) | odd_jobs
+
+// One person's work for one day.
+pub data Shift { person: Person, day: Day, farm: Household, task: Task, role: Skill = :hand }
+
+pub fn Shift.is_at(self, farm: Household, stage: Stage, day: Day) -> Bool {
+  @farm == farm and @task == :stage(stage) and @day == day
+}
+
+pub type Roster { pub readonly shifts: List<Shift> }
+  // Nobody works in two places on the same day, or counts twice in one.
+  claim every person: Person {
+    every day: Day {
+      @shifts.count(shift => shift.person == person and shift.day == day) <= 1
+    }
+  }
+
+pub fn Roster.new() -> Roster { Roster { shifts: [] } }
+
+pub fn Roster.is_free(self, person: Person, day: Day) -> Bool {
+  not @shifts.any(shift => shift.person == person and shift.day == day)
+}
+
+// Returns false if that person already has work on that day.
+pub fn Roster.book(edit self, shift: Shift) -> Bool {
+  claim result == (old self).is_free(shift.person, shift.day)
+  claim @shifts == if result { old @shifts + [shift] } else { old @shifts }
+
+  if not @is_free(shift.person, shift.day) { return false }
+  @shifts.push(shift)
+  true
+}
+
+// For callers that have already made sure that the person is free.
+pub fn Roster.assign(edit self, shift: Shift) {
+  if not @book(shift) { panic("only someone who is free that day is given work") }
+}
+
+// A household goes to one place in a day, so any member's shift commits them all.
+pub fn Roster.commitment(self, household: Household, day: Day) -> Shift? {
+  claim (result is none)
+    == @shifts.all(shift => shift.person.household != household or shift.day != day)
+  claim if result is some(shift) {
+    @shifts.has(shift) and shift.person.household == household and shift.day == day
+  }
+
+  @shifts.first_where(shift => shift.person.household == household and shift.day == day)
+}
+
+pub fn Roster.crew(self, farm: Household, stage: Stage, day: Day) -> List<Shift> {
+  @shifts.filter(shift => shift.is_at(farm, stage, day))
+}
+
+test "a person takes one shift a day" {
+  var roster = Roster.new()
+  shift = Shift { person: :abel, day: :monday, farm: :holt, task: :stage(:hew) }
+  expect roster.book(shift)
+  expect not roster.book(Shift { ..shift, farm: :garner })
+  expect roster.book(Shift { ..shift, farm: :garner, day: :tuesday })
+  expect roster.book(Shift { ..shift, person: :ada })
+  expect roster.crew(:holt, :hew, :monday).map(each_shift => each_shift.person) == [:abel, :ada]
+  expect roster.commitment(:ashby, :tuesday)?.farm == :garner
+  expect roster.commitment(:ashby, :friday) is none
+}
