@@ -1,9 +1,10 @@
 // Who works where in one week. All work goes through here, and nobody can be booked twice on a day.
 import ./calendar { Day }
+import ./chores { Trouble }
 import ./jobs { Stage }
 import ./people { Household, Person, Skill }
 
-pub type Task = stage(Stage) | odd_jobs
+pub type Task = stage(Stage) | chore(Trouble) | odd_jobs
 
 // One person's work for one day.
 pub data Shift { person: Person, day: Day, farm: Household, task: Task, role: Skill = :hand }

@@ -1,0 +1,80 @@
+// The urgent chores that keep a household at home.
+import random { Rng }
+import ./calendar { Day, Season, Week }
+import ./people { Household, neighbors }
+
+// `urgency` is how many favors' worth of pull it takes to draw a household away.
+pub table Trouble | season: Season? | urgency: Int | noun: Str           | excuse: Str {
+  lambing         | :spring         | 3            | "the lambing"       | "The ewes are lambing"
+  ditch           | :spring         | 2            | "a flooded ditch"   | "The ditch has flooded the yard"
+  planting        | :spring         | 1            | "the potatoes"      | "The potatoes have to go in"
+  shearing        | :summer         | 2            | "the shearing"      | "The sheep have to be shorn"
+  swarm           | :summer         | 1            | "swarming bees"     | "The bees are swarming"
+  weeds           | :summer         | 1            | "the turnips"       | "The turnips are choked with weeds"
+  apples          | :autumn         | 2            | "the apple picking" | "The apples are dropping"
+  muck            | :autumn         | 1            | "the muck heap"     | "The muck has to be spread"
+  drifts          | :winter         | 2            | "the snowdrifts"    | "The snow is up to the cowshed eaves"
+  woodpile        | :winter         | 2            | "an empty woodpile" | "We're down to our last logs"
+  fever           | none            | 4            | "a fever"           | "There's fever in the house"
+  elm             | none            | 2            | "a fallen elm"      | "An elm is down across our gate"
+  leak            | none            | 2            | "a leaking roof"    | "The rain is coming in on the beds"
+  fence           | none            | 3            | "a broken fence"    | "The pigs are out through the fence"
+}
+
+// A chore takes the same days in each week, up to and including `last_week`.
+pub data Chore { trouble: Trouble, first_day: Day, last_day: Day, last_week: Week }
+
+pub fn Chore.falls_on(self, day: Day) -> Bool { Int(@first_day) <= Int(day) <= Int(@last_day) }
+
+pub type Chores = Map<Household, Chore>
+
+// The village has at most this many chores at a time.
+const most_chores = 3
+
+// Drops the chores that have run their course, and brings this week's new ones.
+pub fn turn_over(edit chores: Chores, week: Week, edit rng: Rng) {
+  chores.retain((_, chore) => chore.last_week >= week)
+  for _ in chores.size..most_chores {
+    if rng.below(3) == 0 { continue }
+    household = rng.choice(neighbors.filter(neighbor => not chores.has(neighbor)))
+      else panic("there are more households than chores")
+    chores[household] = draw_chore(chores, week, edit rng)
+  }
+}
+
+fn draw_chore(current: Chores, week: Week, edit rng: Rng) -> Chore {
+  likely = Trouble.all.filter(trouble => {
+    (trouble.season is none or trouble.season == calendar.season_of(week))
+      and not current.any((_, chore) => chore.trouble == trouble)
+  })
+
+  trouble = rng.choice(likely) else panic("every season has more troubles than chores")
+
+  days = min(trouble.urgency + 3, Day.all.size)
+  first = rng.below(Day.all.size - days + 1)
+  weeks = rng.between(2, 3)
+  Chore {
+    trouble,
+    first_day: Day.all[first],
+    last_day: Day.all[first + days - 1],
+    last_week: week
+      - 1
+      + if trouble.season is none {
+        weeks
+      } else {
+        min(weeks, calendar.weeks_left_in_season(week))
+      },
+  }
+}
+
+test "chores keep to their season, and never fall to the player" (seed: u32) {
+  var chores: Chores = Map(), rng = random.new(seed)
+  for week in 1..=40 {
+    turn_over(edit chores, week, edit rng)
+    expect chores.size <= 3 and not chores.has(:newcomer)
+    for _, chore in chores {
+      expect chore.trouble.season is none or chore.trouble.season == calendar.season_of(week)
+      expect week <= chore.last_week <= week + 2 and Day.all.count(day => chore.falls_on(day)) >= 4
+    }
+  }
+}

@@ -1,0 +1,93 @@
+// What the households remember of each other: help given, absences noticed and company kept.
+import ./calendar { Week }
+import ./jobs { Stage }
+import ./people { Household }
+import ./roster { Task }
+
+pub const weeks_an_absence_stings = 8
+pub const weeks_company_lasts = 6
+
+// All that one household has done for another, and the latest occasion.
+pub data Help { favors: Size, week: Week, task: Task }
+
+// A work party that someone stayed away from.
+pub data Absence { week: Week, stage: Stage }
+
+pub type Memory {
+  help: Map<(Household, Household), Help>,         // by giver and receiver
+  absences: Map<(Household, Household), Absence>,  // by host and absentee
+  company: Map<Household, Week>,                   // when each last worked beside the newcomer
+}
+
+pub fn Memory.new() -> Memory { Memory { help: Map(), absences: Map(), company: Map() } }
+
+pub fn Memory.help_from(self, giver: Household, receiver: Household) -> Help? {
+  @help.get((giver, receiver))
+}
+
+pub fn Memory.favors(self, giver: Household, receiver: Household) -> Size {
+  @help_from(giver, receiver)?.favors else 0
+}
+
+// How many favors the debtor has yet to return. It's negative if the debt runs the other way.
+pub fn Memory.owes(self, debtor: Household, creditor: Household) -> Int {
+  @favors(creditor, debtor) - @favors(debtor, creditor)
+}
+
+// Helping a household also makes up for an absence that it had noticed.
+pub fn Memory.record_help(edit self, giver: Household, receiver: Household, help: Help) {
+  claim @favors(giver, receiver) == (old self).favors(giver, receiver) + help.favors
+  claim every a: Household {
+    every b: Household {
+      if (a, b) != (giver, receiver) { @help_from(a, b) == (old self).help_from(a, b) }
+    }
+  }
+
+  claim every week: Week { @grudge(receiver, giver, week) is none }
+
+  @help[(giver, receiver)] = Help { ..help, favors: @favors(giver, receiver) + help.favors }
+  _ = @absences.swap_remove((receiver, giver))
+}
+
+pub fn Memory.record_absence(edit self, host: Household, absentee: Household, absence: Absence) {
+  @absences[(host, absentee)] = absence
+}
+
+// The absence that the host still holds against the absentee in this week, if there is one.
+pub fn Memory.grudge(self, host: Household, absentee: Household, week: Week) -> Absence? {
+  absence = try @absences.get((host, absentee))
+  if week - absence.week <= weeks_an_absence_stings { absence } else { none }
+}
+
+pub fn Memory.record_company(edit self, household: Household, week: Week) {
+  @company[household] = week
+}
+
+pub fn Memory.has_worked_beside_newcomer(self, household: Household, week: Week) -> Bool {
+  @company.get(household) is some(last) and week - last <= weeks_company_lasts
+}
+
+test "favors add up, and are set against those that were returned" {
+  var memory = Memory.new()
+  memory.record_help(:ashby, :holt, Help { favors: 2, week: 1, task: :odd_jobs })
+  memory.record_help(:ashby, :holt, Help { favors: 1, week: 4, task: :stage(:mow) })
+  memory.record_help(:holt, :ashby, Help { favors: 1, week: 5, task: :odd_jobs })
+  expect memory.owes(:holt, :ashby) == 2 and memory.owes(:ashby, :holt) == -2
+  expect memory.help_from(:ashby, :holt) == Help { favors: 3, week: 4, task: :stage(:mow) }
+}
+
+test "an absence stings for eight weeks, or until the absentee helps" {
+  var memory = Memory.new()
+  memory.record_absence(:holt, :newcomer, Absence { week: 2, stage: :hew })
+  expect memory.grudge(:holt, :newcomer, 10) == Absence { week: 2, stage: :hew }
+  expect memory.grudge(:holt, :newcomer, 11) is none and memory.grudge(:newcomer, :holt, 3) is none
+  memory.record_help(:newcomer, :holt, Help { favors: 1, week: 3, task: :odd_jobs })
+  expect memory.grudge(:holt, :newcomer, 4) is none
+}
+
+test "company is remembered for six weeks" {
+  var memory = Memory.new()
+  memory.record_company(:holt, 2)
+  expect memory.has_worked_beside_newcomer(:holt, 8)
+    and not memory.has_worked_beside_newcomer(:holt, 9)
+}
