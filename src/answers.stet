@@ -1,0 +1,109 @@
+// How a household decides whether to come to a work party, and why it says no.
+import ./calendar { Day, Week }
+import ./chores { Chores, Trouble }
+import ./memory { Absence, Help, Memory }
+import ./people { Household, Kinship }
+import ./roster { Roster, Shift }
+
+// All that a household knows when it's asked.
+pub data Situation { week: Week, kinship: Kinship, memory: Memory, chores: Chores, roster: Roster }
+
+pub type Refusal =
+  | committed(Shift)  // one of them already has this work that day
+  | chore(Trouble)
+  | unreturned(given: Help, returned: Size)
+  | absence(Absence)
+
+// `eagerness` is by how many favors' worth the reasons to come win.
+pub type Answer = yes(eagerness: Int) | no(Refusal)
+
+// Everything that a household weighs, each in favors' worth.
+pub data Scales { trust: Int, owed: Int, kinship: Int, company: Int, grudge: Int, chore: Int }
+
+pub fn Scales.total(self) -> Int { @trust + @owed + @kinship + @company - @grudge - @chore }
+
+pub fn Situation.trouble_on(self, household: Household, day: Day) -> Trouble? {
+  chore = try @chores.get(household)
+  if chore.falls_on(day) { chore.trouble } else { none }
+}
+
+// With no day, this leaves out the household's chores.
+pub fn Situation.weigh(self, guest: Household, host: Household, day: Day?) -> Scales {
+  is_newcomer = host == :newcomer
+  has_helped_kin =
+    Household.all.any(kin => @kinship.are_kin(guest, kin) and @memory.owes(kin, host) > 0)
+  Scales {
+    trust: guest.temper.trust + if is_newcomer { 0 } else { 1 },
+    owed: @memory.owes(guest, host),
+    kinship: if @kinship.are_kin(guest, host) { 2 } else if has_helped_kin { 1 } else { 0 },
+    company: if is_newcomer and @memory.has_worked_beside_newcomer(guest, @week) { 1 } else { 0 },
+    grudge: if @memory.grudge(guest, host, @week) is none { 0 } else { guest.temper.hurt },
+    chore: if day is some(asked) and @trouble_on(guest, asked) is some(trouble) {
+      trouble.urgency
+    } else {
+      0
+    },
+  }
+}
+
+// Whether the reason is true of this household, on this day and toward this host.
+spec fn is_real(
+  reason: Refusal,
+  now: Situation,
+  guest: Household,
+  host: Household,
+  day: Day,
+) -> Bool {
+  match reason {
+    :committed(shift) =>
+      now.roster.shifts.has(shift) and shift.person.household == guest and shift.day == day
+    :chore(trouble) => now.chores.get(guest) is some(chore)
+      and chore.trouble == trouble
+      and Int(chore.first_day) <= Int(day) <= Int(chore.last_day)
+    :unreturned(given, returned) => now.memory.help_from(guest, host) == given
+      and returned == now.memory.favors(host, guest)
+      and returned < given.favors
+    :absence(absence) => now.memory.grudge(guest, host, now.week) == absence
+  }
+}
+
+pub fn Situation.answer(self, guest: Household, host: Household, day: Day) -> Answer {
+  claim if result is :no(reason) { is_real(reason, self, guest, host, day) }
+  spec is_free = @roster.shifts.all(shift => shift.person.household != guest or shift.day != day)
+
+  // They come exactly when they're free and the scales tip toward coming.
+  claim (result is :yes(_)) == (is_free and @weigh(guest, host, day).total() > 0)
+
+  // Anyone can be won over: a free household that owes six favors comes, whatever else is wrong.
+  claim if is_free and @memory.owes(guest, host) >= 6 { result is :yes(_) }
+
+  if @roster.commitment(guest, day) is some(shift) { return :no(:committed(shift)) }
+  scales = @weigh(guest, host, day)
+  if scales.total() > 0 { return :yes(scales.total()) }
+
+  // They name whatever weighed most against coming.
+  debt = -scales.owed
+  if @trouble_on(guest, day) is some(trouble) and scales.chore >= max(debt, scales.grudge) {
+    return :no(:chore(trouble))
+  }
+
+  if @memory.grudge(guest, host, @week) is some(absence) and scales.grudge >= debt {
+    return :no(:absence(absence))
+  }
+
+  given = @memory.help_from(guest, host) else panic("only a debt is left to outweigh their trust")
+  :no(:unreturned(given, @memory.favors(host, guest)))
+}
+
+pub fn Situation.record_help(edit self, giver: Household, receiver: Household, help: Help) {
+  require giver != receiver
+
+  // Help never backfires: it adds at least its own worth to the receiver's reasons to come.
+  claim every day: Day {
+    @weigh(receiver, giver, day).total()
+      >= (old self).weigh(receiver, giver, day).total() + help.favors
+  }
+
+  @memory.record_help(giver, receiver, help)
+  prove every kin: Household { @memory.owes(kin, giver) >= (old @memory).owes(kin, giver) }
+}

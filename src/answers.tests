@@ -1,0 +1,64 @@
+import ./chores { Chore }
+
+// The Garners are the player's kin, and the Ashbys are kin to the Holts.
+pub fn quiet_week() -> Situation {
+  Situation {
+    week: 5,
+    kinship: Kinship { pairs: [(:newcomer, :garner), (:ashby, :holt)] },
+    memory: Memory.new(),
+    chores: Map(),
+    roster: Roster.new(),
+  }
+}
+
+pub fn favors(count: Size) -> Help { Help { favors: count, week: 2, task: :stage(:fell) } }
+
+pub fn chore_until_thursday(trouble: Trouble) -> Chore {
+  Chore { trouble, first_day: :monday, last_day: :thursday, last_week: 5 }
+}
+
+test "a stranger gets one favor on trust, and is then reminded of it" {
+  var now = quiet_week()
+  expect now.answer(:ashby, :newcomer, :monday) == :yes(1)
+  now.memory.record_help(:ashby, :newcomer, favors(1))
+  expect now.answer(:ashby, :newcomer, :monday) == :no(:unreturned(favors(1), 0))
+  now.memory.record_help(:newcomer, :ashby, favors(1))
+  expect now.answer(:ashby, :newcomer, :monday) == :yes(1)
+}
+
+test "kinship, help to kin, company and old acquaintance all count" {
+  var now = quiet_week()
+  expect now.answer(:garner, :newcomer, :monday) == :yes(3)
+  expect now.answer(:dunmore, :brandt, :monday) == :yes(2)
+  now.memory.record_help(:newcomer, :holt, favors(1))
+  expect now.answer(:ashby, :newcomer, :monday) == :yes(2)
+  now.memory.record_company(:ashby, 4)
+  expect now.answer(:ashby, :newcomer, :monday) == :yes(3)
+}
+
+test "a chore keeps a household home on its days, unless they owe enough" {
+  var now = quiet_week()
+  now.chores[:ashby] = chore_until_thursday(:lambing)
+  expect now.answer(:ashby, :newcomer, :thursday) == :no(:chore(:lambing))
+  expect now.answer(:ashby, :newcomer, :friday) == :yes(1)
+  now.memory.record_help(:newcomer, :ashby, favors(3))
+  expect now.answer(:ashby, :newcomer, :thursday) == :yes(1)
+}
+
+test "the heaviest reason is the one that's given" {
+  var now = quiet_week()
+  absence = Absence { week: 4, stage: :hew }
+  now.memory.record_help(:brandt, :newcomer, favors(1))
+  now.memory.record_absence(:brandt, :newcomer, absence)
+  expect now.answer(:brandt, :newcomer, :monday) == :no(:absence(absence))
+  now.chores[:brandt] = chore_until_thursday(:fever)
+  expect now.answer(:brandt, :newcomer, :monday) == :no(:chore(:fever))
+}
+
+test "a promise to someone else comes before any debt" {
+  var now = quiet_week()
+  shift = Shift { person: :alfie, day: :monday, farm: :holt, task: :stage(:mow) }
+  now.roster.assign(shift)
+  now.memory.record_help(:newcomer, :ashby, favors(50))
+  expect now.answer(:ashby, :newcomer, :monday) == :no(:committed(shift))
+}
