@@ -1,0 +1,67 @@
+import ./answers { chore_until_thursday, favors, quiet_week }
+import ./farm { Farm }
+import ./people { neighbors }
+
+fn at_your_farm(stage: Stage) -> Invitation { Invitation { host: :newcomer, stage, day: :monday } }
+
+test "a party takes no more households than it needs" {
+  party = muster(quiet_week(), at_your_farm(:lining), neighbors, [])
+  expect party.is_full() and party.guests() == [:brandt, :garner]
+}
+
+test "a learned trade saves asking for it" {
+  expect muster(quiet_week(), at_your_farm(:shaft), [:corrigan, :fairley], []).missing == [:mason]
+  expect muster(quiet_week(), at_your_farm(:shaft), [:corrigan, :fairley], [:mower, :mason])
+    .is_full()
+}
+
+test "two parties on one day can't share a household" {
+  var now = quiet_week()
+  first = muster(now, Invitation { host: :holt, stage: :lining, day: :monday }, neighbors, [])
+  first.book(edit now)
+  second = muster(now, at_your_farm(:lining), neighbors, [])
+  expect first.is_full() and not second.is_full()
+  expect second.guests().all(guest => guest != :holt and not first.guests().has(guest))
+}
+
+test "a household that pleads a chore stays at it" {
+  var now = quiet_week()
+  now.chores[:ashby] = chore_until_thursday(:lambing)
+  now.memory.record_help(:newcomer, :ashby, favors(9))
+  muster(now, Invitation { host: :brandt, stage: :fell, day: :monday }, neighbors, [])
+    .book(edit now)
+  expect now.answer(:ashby, :newcomer, :monday)
+    is :no(:committed(Shift { task: :chore(:lambing), .. }))
+}
+
+// A crew exists if there are enough people, and enough of each trade, with the player in one role.
+fn crew_exists(stage: Stage, willing: [Person], learned: [Skill]) -> Bool {
+  trades = Skill.all.filter(role => role != :hand)
+  short = trades.flat_map(trade => {
+    List.filled(max(stage.needs(trade) - willing.count(person => person.trade == trade), 0), trade)
+  })
+
+  willing.size + 1 >= stage.places().size
+    and short.size <= 1
+    and short.all(trade => learned.has(trade))
+}
+
+test "a full crew is found whenever the willing could make one" (
+  stage: Stage,
+  unwilling: Set<Household>,
+  learned: List<Skill>,
+) {
+  var now = quiet_week()
+  for household in unwilling { now.memory.record_help(household, :newcomer, favors(9)) }
+  willing = neighbors.filter(household => not unwilling.has(household))
+  party = muster(now, at_your_farm(stage), neighbors, learned)
+  expect party.is_full()
+    == crew_exists(stage, willing.flat_map(household => household.members()), learned)
+  expect party.guests().all(guest => willing.has(guest))
+
+  party.book(edit now)
+  var farm = Farm.established(:newcomer, stage)
+  if stage.job != :field {
+    expect farm.work(stage, :monday, now.roster, learned) == party.is_full()
+  }
+}
