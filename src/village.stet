@@ -1,0 +1,144 @@
+// The whole game's state, and how one week leads to the next.
+import random { Rng }
+import ./answers { Situation }
+import ./calendar { Day, Season, Week }
+import ./chores
+import ./diary { Entry, Event }
+import ./farm { Farm }
+import ./jobs { Job, Stage }
+import ./memory { Help, Memory }
+import ./party { Invitation, Party, muster }
+import ./people { Household, Kinship, Skill, neighbors }
+import ./roster { Roster }
+
+// What the player does with a week. Work that needs no party is a `work` that asks nobody.
+pub type Move = work(job: Job, day: Day, asked: List<Household>) | rest
+
+// Why a move can't be made.
+pub type Obstacle =
+  | finished(Job)
+  | waits_for(job: Job, earlier: Job)
+  | out_of_season(Stage)
+  | not_yours(Job)
+
+pub type Village {
+  pub readonly now: Situation,
+  pub readonly learned: List<Skill> = [],
+  pub readonly diary: List<Entry> = [],
+  farms: Map<Household, Farm>,
+  rng: Rng,
+}
+
+pub fn Village.new(seed: Int) -> Village {
+  var rng = random.new(seed)
+  now = Situation {
+    week: 1,
+    kinship: draw_kinship(edit rng),
+    memory: Memory.new(),
+    chores: Map(),
+    roster: Roster.new(),
+  }
+
+  var village = Village {
+    now,
+    farms: Map.of(Household.all, owner => (owner, Farm.new(owner))),
+    rng,
+  }
+
+  village.begin_week()
+  village
+}
+
+// The neighbors are related in pairs, and one household is also the player's kin.
+fn draw_kinship(edit rng: Rng) -> Kinship {
+  var order = copy neighbors
+  rng.shuffle(edit order)
+  Kinship {
+    pairs: order.chunks(2).map(pair => (pair[0], pair[1])) + [(Household.newcomer, order[0])],
+  }
+}
+
+pub fn Village.week(self) -> Week { @now.week }
+
+pub fn Village.season(self) -> Season { calendar.season_of(@now.week) }
+
+pub fn Village.farm(self, owner: Household) -> read Farm {
+  @farms.get(owner) else panic("every household has a farm")
+}
+
+// The stage of this job that the player could work on this week. Fails with an Obstacle.
+pub fn Village.open_stage(self, job: Job) -> Stage {
+  if not jobs.farm_jobs.has(job) { fail Obstacle.not_yours(job) }
+  farm = @farm(:newcomer)
+  stage = farm.next_stage(job) else fail Obstacle.finished(job)
+  if job.after is some(earlier) and not farm.has_finished(earlier) {
+    fail Obstacle.waits_for(job, earlier)
+  }
+
+  if not jobs.is_open(stage.window, @season()) { fail Obstacle.out_of_season(stage) }
+  stage
+}
+
+// Who would come if the player called this party. Calling it gives just this result.
+pub fn Village.sound_out(self, stage: Stage, day: Day, asked: [Household]) -> Party {
+  muster(@now, Invitation { host: :newcomer, stage, day }, asked, @learned)
+}
+
+// Plays out the week. Fails with an Obstacle.
+pub fn Village.play(edit self, move: Move) {
+  // A move that can't be made costs nothing.
+  claim if fails { identical(self, old self) }
+
+  match move {
+    :work(job, day, asked) => {
+      party = @sound_out(@open_stage(job), day, asked)
+      party.book(edit @now)
+      @hold(party)
+    }
+    :rest => @note(none, :rested)
+  }
+
+  @spoil_crops()
+  @now.week += 1
+  @begin_week()
+}
+
+fn Village.note(edit self, day: Day?, take event: Event) {
+  @diary.push(Entry { week: @now.week, day, event })
+}
+
+fn Village.begin_week(edit self) {
+  @now.roster = Roster.new()
+  chores.turn_over(edit @now.chores, @now.week, edit @rng)
+}
+
+// Turning up is a favor, whether or not the crew was enough.
+fn Village.hold(edit self, party: Party) {
+  edit farm = @farms.get(party.host) else panic("every household has a farm")
+  is_built = farm.work(party.stage, party.day, @now.roster, @learned)
+  @note(party.day, :work(party, is_built))
+  for guest in party.guests() {
+    @now.record_help(guest, party.host, Help {
+      favors: 1,
+      week: @now.week,
+      task: :stage(party.stage),
+    })
+  }
+}
+
+// A crop is lost if the time for its next stage ends with this week.
+fn Village.spoil_crops(edit self) {
+  coming = calendar.season_of(@now.week + 1)
+  for owner in Household.all {
+    for job in Job.all.filter(each_job => each_job.kind == :crop) {
+      edit farm = @farms.get(owner) else panic("every household has a farm")
+      stage = farm.next_stage(job) else continue
+      is_closing = jobs.is_open(stage.window, calendar.season_of(@now.week))
+        and not jobs.is_open(stage.window, coming)
+      if farm.is_under_way(job) and is_closing {
+        farm.start_over(job)
+        @note(none, :spoiled(owner, job))
+      }
+    }
+  }
+}

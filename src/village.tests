@@ -1,0 +1,71 @@
+import ./answers { favors }
+
+// A village in which every neighbor owes the player more than any chore could outweigh.
+pub fn beloved(seed: Int) -> Village {
+  var village = Village(seed)
+  for neighbor in neighbors { village.now.record_help(:newcomer, neighbor, favors(50)) }
+  village
+}
+
+fn Village.rest_until(edit self, week: Week) {
+  while @week() < week { @play(:rest) }
+}
+
+// Calls everyone, on a day when they'd make a full crew.
+fn Village.advance(edit self, job: Job) {
+  stage = @open_stage(job)
+  day = Day.all.first_where(day => @sound_out(stage, day, neighbors).is_full()) else panic("no day")
+  @play(:work(job, day, neighbors))
+}
+
+test "the first stage of the field is a week's work at home" {
+  var village = Village(1)
+  village.play(:work(:field, :monday, []))
+  expect village.week() == 2 and village.farm(:newcomer).next_stage(:field) == :fell
+}
+
+test "a party that nobody is asked to builds nothing" {
+  var village = beloved(1)
+  village.play(:work(:well, :monday, []))
+  expect village.week() == 2 and village.farm(:newcomer).next_stage(:well) == :shaft
+}
+
+test "each household that comes is owed one favor" {
+  var village = beloved(1)
+  village.advance(:well)
+  expect village.farm(:newcomer).next_stage(:well) == :lining
+  expect neighbors.map(neighbor => village.now.memory.favors(neighbor, :newcomer)).sorted()
+    == [0, 0, 0, 0, 0, 0, 1, 1]
+}
+
+test "a job waits for its season, and for the job before it" {
+  var village = beloved(1)
+  expect village.play(:work(:hay, :monday, neighbors)) fails :out_of_season(:mow)
+  expect village.play(:work(:house, :monday, neighbors)) fails :waits_for(:house, :well)
+  expect village.play(:work(:roof, :monday, neighbors)) fails :not_yours(:roof)
+  expect village.week() == 1
+}
+
+test "hay that's only mown spoils when summer ends, and stacked hay keeps for good" {
+  var village = beloved(1)
+  village.rest_until(10)
+  village.advance(:hay)
+  expect village.farm(:newcomer).next_stage(:hay) == :mow
+  expect village.diary.has(Entry { week: 10, day: none, event: :spoiled(:newcomer, :hay) })
+
+  village.rest_until(29)
+  village.advance(:hay)
+  village.advance(:hay)
+  village.rest_until(46)
+  expect village.open_stage(:hay) fails :finished(:hay)
+}
+
+test "sown wheat stands until autumn ends" {
+  var village = beloved(1)
+  for _ in 0..3 { village.advance(:field) }
+  village.advance(:wheat)
+  village.rest_until(15)
+  expect village.open_stage(:wheat) == :reap
+  village.play(:rest)
+  expect village.farm(:newcomer).next_stage(:wheat) == :sow
+}
