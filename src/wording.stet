@@ -1,0 +1,125 @@
+// Puts refusals and diary entries into words.
+import ./answers { Refusal }
+import ./diary { Entry, Event }
+import ./party { Party }
+import ./people { Household, Skill }
+import ./prose { capitalized, listed, paragraph }
+import ./roster { Shift, Task }
+
+// Both forms take a plural verb, so one sentence fits the player and a neighbor alike.
+pub fn name(household: Household) -> Text {
+  if household == :newcomer { "you" } else { "the {household.surname}s" }
+}
+
+pub fn names(households: [Household]) -> Text {
+  listed(households.map(household => name(household)))
+}
+
+fn possessive(household: Household) -> Text {
+  if household == :newcomer { "your" } else { "the {household.surname}s'" }
+}
+
+// "2 masons and 1 hand"
+pub fn places(roles: [Skill]) -> Text {
+  listed(Skill.all.filter(role => roles.has(role)).map(role => {
+    roles.count(other => other == role).with_noun(role.name, role.plural)
+  }))
+}
+
+// This follows "to".
+fn purpose(task: Task) -> Text {
+  match task {
+    :stage(stage) => stage.task
+    :chore(trouble) => "deal with {trouble.noun}"
+    :odd_jobs => "do odd jobs"
+  }
+}
+
+// What the household says to the host, in quotation marks.
+pub fn refusal(guest: Household, reason: Refusal) -> Text {
+  words = match reason {
+    :committed(Shift { task: :chore(trouble), .. }) | :chore(trouble) => "{trouble.excuse}."
+    :committed(shift) if shift.farm == guest => "That's our own day to {purpose(shift.task)}."
+    :committed(shift) if shift.farm == :newcomer => "We're promised to the newcomer that day."
+    :committed(shift) => "We're promised to {name(shift.farm)} that day, to {purpose(shift.task)}."
+    :unreturned(given, returned) => {
+      "We came in week {given.week} to {purpose(given.task)}. "
+        + if returned == 0 {
+          "You've yet to do a thing for us."
+        } else {
+          "That's {given.favors} favors to your {returned}."
+        }
+    }
+    :absence(absence) =>
+      "Where were you in week {absence.week}, when we had to {absence.stage.task}?"
+  }
+
+  "\"{words}\""
+}
+
+// "Bruno (mason) and Ben Brandt; you"
+fn attendance(crew: [Shift]) -> Text {
+  var groups = List<Text>()
+  for household in Household.all {
+    present = crew.filter(shift => shift.person.household == household).map(shift => {
+      if shift.role == :hand {
+        "{shift.person.title}"
+      } else {
+        "{shift.person.title} ({shift.role.name})"
+      }
+    })
+
+    if present.is_empty() { continue }
+    groups.push(
+      if household == :newcomer { listed(present) } else { "{listed(present)} {household.surname}" }
+    )
+  }
+
+  groups.join("; ")
+}
+
+fn work(party: Party, is_built: Bool, is_brief: Bool) -> Text {
+  host = capitalized(name(party.host))
+  outcome = if is_built {
+    "{party.stage.outcome}."
+  } else {
+    "Nothing got done, for want of {places(party.missing)}."
+  }
+
+  if party.stage.is_solo() {
+    return "{host} worked at home to {party.stage.task}. {outcome}"
+  }
+
+  came = if is_brief and not party.guests().is_empty() {
+    ", with {names(party.guests())}."
+  } else {
+    ". Turned up: {attendance(party.crew)}."
+  }
+
+  "{host} called a party to {party.stage.task}{came} {outcome}"
+}
+
+fn sentence(event: Event, is_brief: Bool) -> Text {
+  match event {
+    :work(party, is_built) => work(party, is_built, is_brief)
+    :rested => "You kept to your own yard, and hoed and mended."
+    :spoiled(farm, job) =>
+      "{capitalized(possessive(farm))} {job.noun} was left too long, and has spoiled."
+  }
+}
+
+// A brief entry names households and not people, and leaves out who refused.
+pub fn entry(written: Entry, is_brief: Bool) -> Text {
+  var text = paragraph("  {written.day?.short else "   "}  ", sentence(written.event, is_brief))
+  if not is_brief and written.event is :work(party, _) {
+    for reply in party.replies {
+      :no(reason) = reply.answer else continue
+      text += paragraph(
+        "       - ",
+        "{capitalized(name(reply.household))} said no: {refusal(reply.household, reason)}",
+      )
+    }
+  }
+
+  text
+}
