@@ -57,22 +57,17 @@ pub fn refusal(guest: Household, reason: Refusal) -> Text {
   "\"{words}\""
 }
 
-// "Bruno (mason) and Ben Brandt; you"
+// "you; Bruno (mason) and Berta Brandt (teamster)"
 fn attendance(crew: [Shift]) -> Text {
   var groups = List<Text>()
   for household in Household.all {
-    present = crew.filter(shift => shift.person.household == household).map(shift => {
-      if shift.role == :hand {
-        "{shift.person.title}"
-      } else {
-        "{shift.person.title} ({shift.role.name})"
-      }
-    })
-
-    if present.is_empty() { continue }
-    groups.push(
-      if household == :newcomer { listed(present) } else { "{listed(present)} {household.surname}" }
-    )
+    present = crew.filter(shift => shift.person.household == household)
+    last = present.last() else continue
+    groups.push(listed(present.map(shift => {
+      surname = if shift == last and household != :newcomer { " {household.surname}" } else { "" }
+      role = if shift.role == :hand { "" } else { " ({shift.role.name})" }
+      "{shift.person.title}{surname}{role}"
+    })))
   }
 
   groups.join("; ")

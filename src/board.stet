@@ -1,0 +1,64 @@
+// The news that the player sees at the start of each week.
+import ./calendar { Day }
+import ./chores { Chore }
+import ./jobs { Job }
+import ./people { neighbors }
+import ./prose { capitalized, listed, paragraph }
+import ./village { Obstacle, Village }
+import ./wording { name, places }
+
+pub fn show(village: Village) -> Text {
+  var text = heading(village)
+  if not village.now.chores.is_empty() { text += "Urgent chores\n" }
+  for household in neighbors {
+    chore = village.now.chores.get(household) else continue
+    text += paragraph("  {span(chore)}  ", "{capitalized(name(household))}: {chore.trouble.noun}.")
+  }
+
+  text += "Your farm\n"
+  for job in jobs.farm_jobs {
+    if village.farm(:newcomer).has_finished(job) { continue }
+    text += paragraph("  {job.name.pad_end(7)}", prospect(village, job))
+  }
+
+  text
+}
+
+fn heading(village: Village) -> Text {
+  week = village.week()
+  left = calendar.weeks_left_in_season(week)
+  when = "Week {week}, year {calendar.year_of(week)}: "
+    + if left == 1 {
+      "the last week of {village.season().name}"
+    } else {
+      "{left} weeks of {village.season().name} left"
+    }
+
+  hands = village.farm(:newcomer).done.keys().sum(stage => stage.helping_hands())
+  score = " {hands} of 100 hands =="
+  "\n{"== {when} ".pad_end(prose.width - score.size, '=')}{score}\n"
+}
+
+fn span(chore: Chore) -> Text { "{chore.first_day.short}-{chore.last_day.short}" }
+
+fn prospect(village: Village, job: Job) -> Text {
+  stage = village.open_stage(job) catch obstacle { return explain(obstacle) }
+  task = capitalized(stage.task)
+  if stage.is_solo() { return "{task}: you can do it at home." }
+
+  parties = Day.all.map(day => village.sound_out(stage, day, neighbors))
+  good_days = parties.filter(party => party.is_full()).map(party => copy party.day.short)
+  if good_days.size == Day.all.size { return "{task}: a full crew would come any day." }
+  if not good_days.is_empty() { return "{task}: a full crew would come {listed(good_days)}." }
+  best = parties.min_by(party => party.missing.size) else panic("a week has days")
+  "{task}: short of {places(best.missing)}."
+}
+
+pub fn explain(obstacle: Obstacle) -> Text {
+  match obstacle {
+    :finished(job) => "Your {job.noun} is done already."
+    :waits_for(_, earlier) => "The {earlier.noun} has to be finished first."
+    :out_of_season(stage) => "{capitalized(stage.task)}: only {stage.window.phrase}."
+    :not_yours(job) => "The {job.noun} isn't one of your farm's jobs."
+  }
+}

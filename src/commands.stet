@@ -1,0 +1,78 @@
+// Reads a line that the player typed.
+import ./calendar { Day }
+import ./jobs { Job }
+import ./people { Household, neighbors }
+
+pub type Command =
+  | home(Job?)
+  | call(job: Job, day: Day?, asked: List<Household>)
+  | rest
+  | board
+  | instructions
+  | quit
+
+pub table Verb | usage: Str                 | meaning: Str {
+  home         | "home [JOB]"               | "work at home, on a stage that one can do alone"
+  call         | "call JOB [DAY] [NAME...]" | "call a work party, of everyone or just those named"
+  rest         | "rest"                     | "let the week go by"
+  week         | "week"                     | "see this week's news again"
+  help         | "help"                     | "see these commands"
+  quit         | "quit"                     | "leave the village"
+}
+
+pub type Mistake = unknown_verb | unknown_word(Text) | misused(Verb)
+
+// The words after the verb, which may come in any order.
+data Words { jobs: List<Job> = [], days: List<Day> = [], households: List<Household> = [] }
+
+fn Words.count(self) -> Int { @jobs.size + @days.size + @households.size }
+
+// Three letters are enough for any word.
+fn stands_for(word: Str, full: Str) -> Bool { word.size >= 3 and full.starts_with(word) }
+
+fn Words.add(edit self, word: Str) {
+  if Job.all.first_where(job => stands_for(word, job.name)) is some(job) {
+    @jobs.push(job)
+  } else if Day.all.first_where(day => stands_for(word, day.name)) is some(day) {
+    @days.push(day)
+  } else if neighbors.first_where(household => stands_for(word, "{household.name}s"))
+      is some(household) {
+    _ = @households.push_unique(household)
+  } else if word is not "the" | "to" | "on" | "and" | "with" {
+    fail Mistake.unknown_word(word)
+  }
+}
+
+// Fails with a Mistake. An empty line shows the board again.
+pub fn parse(line: Str) -> Command {
+  typed = line.lower_ascii().replace(",", " ").words().map(word => copy word)
+  first = typed.first() else return :board
+  if first == "?" { return :instructions }
+  verb = Verb.all.first_where(verb => stands_for(first, verb.name)) else fail Mistake.unknown_verb
+
+  var words = Words {}
+  for word in typed[1..] { words.add(word) }
+  match verb {
+    :home if words.count() == words.jobs.size <= 1 => :home(words.jobs.first())
+    :call if words.jobs.size == 1 and words.days.size <= 1 => {
+      asked = if words.households.is_empty() { neighbors } else { words.households }
+      :call(words.jobs[0], words.days.first(), asked)
+    }
+    :rest if words.count() == 0 => :rest
+    :week if words.count() == 0 => :board
+    :help if words.count() == 0 => :instructions
+    :quit if words.count() == 0 => :quit
+    else => fail Mistake.misused(verb)
+  }
+}
+
+expect parse("call barn") == :call(:barn, none, neighbors)
+
+expect parse(" Call the Holts, ashby to the BARN on thu")
+  == :call(:barn, :thursday, [:holt, :ashby])
+
+expect parse("home") == :home(none) and parse("hom fie") == :home(:field) and parse("") == :board
+expect parse("dance") fails :unknown_verb
+expect parse("call barn sunday") fails :unknown_word("sunday")
+expect parse("call barn well") fails :misused(:call)
+expect parse("home holt") fails :misused(:home)

@@ -1,0 +1,41 @@
+// These tests run the real main on a simulated machine.
+import server/scenarios { run_command }
+
+// What the game prints for these lines, with its wrapping undone.
+fn transcript(lines: Str) -> Text {
+  result = run_command("--seed 1", input: lines)
+  expect result.exit_code == 0 and result.stderr == ""
+  result.stdout.words().list().join(" ")
+}
+
+fn with_game(scene: fn()) { scenarios.run(main, autostart: false, scene) }
+
+test "a week at home, and then a work party" with scenarios {
+  with_game(() => {
+    text = transcript("home\ncall field\n")
+    expect text.contains("The brush is grubbed out.") and text.contains("The trees are down.")
+    expect text.contains("Week 3, year 1: 3 weeks of spring left")
+      and text.contains(" 4 of 100 hands")
+  })
+}
+
+test "mistakes are explained, and the week stays" with scenarios {
+  with_game(() => {
+    text = transcript("dance\ncall\ncall hay\nhome well\ncall field\ncall well fairley\n")
+    expect text.contains("That isn't a command.") and text.contains("Say it like this: call JOB")
+    expect text.contains("Mow the meadow: only in summer.")
+      and text.contains("You can't dig the well shaft alone.")
+    expect text.contains("You need no party") and text.contains("so you hold off")
+    expect not text.contains("Week 2")
+  })
+}
+
+test "nothing is read after quit" with scenarios {
+  with_game(() => {
+    expect transcript("quit\nrest\n").ends_with("The village will remember you.")
+  })
+}
+
+test "a seed that isn't a number is refused" with scenarios {
+  with_game(() => { expect run_command("--seed soon").exit_code == 2 })
+}

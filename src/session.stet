@@ -1,0 +1,113 @@
+// Answers each line that the player types. Only `take_turn` lets a week pass.
+import unicode
+import ./board
+import ./calendar { Day }
+import ./commands { Command, Mistake, Verb }
+import ./diary { Entry }
+import ./jobs { Job }
+import ./people { Household }
+import ./prose { paragraph }
+import ./village { Move, Obstacle, Village }
+import ./wording
+
+pub data Response { text: Text, is_last: Bool = false }
+
+pub fn welcome(village: Village) -> Text {
+  kin = wording.names(village.now.kinship.kin_of(:newcomer))
+  "A HUNDRED HELPING HANDS\n\n"
+    + paragraph(
+      "",
+      "You've come to Nether Owing with a tent and twelve acres of thicket. Making a farm of it will take a hundred helping hands, and nobody here works for money. They remember who turned up, and who didn't. Your cousins, {kin}, will give you a start.",
+    )
+    + "\n"
+    + instructions()
+    + board.show(village)
+}
+
+fn instructions() -> Text {
+  rows = Verb.all.map(verb => ["  {verb.usage}", "{verb.meaning}"].map(cell => copy cell))
+  unicode.format_table(rows, [])
+}
+
+pub fn respond(edit village: Village, line: Str) -> Response {
+  command = commands.parse(line) catch mistake {
+    return Response { text: paragraph("", correction(mistake)) }
+  }
+
+  text = obey(edit village, command) catch obstacle { paragraph("", board.explain(obstacle)) }
+  Response { text, is_last: command == :quit }
+}
+
+fn correction(mistake: Mistake) -> Text {
+  match mistake {
+    :unknown_verb => "That isn't a command. Type ? to see them."
+    :unknown_word(word) =>
+      "Nobody here knows what {word.percent_encode()} means. Type ? to see the commands."
+    :misused(verb) => "Say it like this: {verb.usage}"
+  }
+}
+
+fn obey(edit village: Village, command: Command) -> Text {
+  match command {
+    :home(job) => work_at_home(edit village, job)
+    :call(job, day, asked) => call_party(edit village, job, day, asked)
+    :rest => take_turn(edit village, :rest)
+    :board => board.show(village)
+    :instructions => instructions()
+    :quit => "You shoulder your pack. The village will remember you.\n"
+  }
+}
+
+fn is_home_work(village: Village, job: Job) -> Bool {
+  village.open_stage(job).is_solo() catch _ { false }
+}
+
+fn work_at_home(edit village: Village, chosen: Job?) -> Text {
+  job = (chosen else jobs.farm_jobs.first_where(job => is_home_work(village, job)))
+    else return "There's nothing that you can do alone just now. To let the week go by, rest.\n"
+  stage = village.open_stage(job)
+  if not stage.is_solo() {
+    return paragraph(
+      "",
+      "You can't {stage.task} alone. It takes {wording.places(stage.places())}. Try: call {job.name}",
+    )
+  }
+
+  take_turn(edit village, :work(job, :monday, []))
+}
+
+// With no day given, this picks the one that costs least, and won't waste the week on a short crew.
+fn call_party(edit village: Village, job: Job, chosen: Day?, asked: [Household]) -> Text {
+  stage = village.open_stage(job)
+  if stage.is_solo() {
+    return paragraph("", "You need no party to {stage.task}. Try: home {job.name}")
+  }
+
+  if chosen is some(day) { return take_turn(edit village, :work(job, day, asked)) }
+
+  best = Day.all
+      .map(day => village.sound_out(stage, day, asked))
+      .min_by(party => (party.missing.size, party.guests().size))
+    else panic("a week has days")
+  if not best.is_full() {
+    return paragraph(
+      "",
+      "On the best day you'd be short of {wording.places(best.missing)}, so you hold off. Name a day to go ahead anyway.",
+    )
+  }
+
+  take_turn(edit village, :work(job, best.day, asked))
+}
+
+// Of the parties, only the player's own is told in full.
+fn is_told_briefly(entry: Entry) -> Bool {
+  entry.event is :work(party, _) and party.host != :newcomer
+}
+
+fn take_turn(edit village: Village, move: Move) -> Text {
+  week = village.week()
+  known = village.diary.size
+  village.play(move)
+  news = village.diary[known..].map(entry => wording.entry(entry, is_told_briefly(entry)))
+  "\nFrom the village diary, week {week}\n{news.join("")}{board.show(village)}"
+}
