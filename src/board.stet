@@ -2,6 +2,7 @@
 import ./calendar { Day }
 import ./chores { Chore }
 import ./jobs { Job }
+import ./party { Party }
 import ./people { neighbors }
 import ./prose { capitalized, listed, paragraph }
 import ./village { Obstacle, Village }
@@ -9,6 +10,12 @@ import ./wording { name, places }
 
 pub fn show(village: Village) -> Text {
   var text = heading(village)
+  parties = village.parties.filter(party => not party.stage.is_solo())
+  if not parties.is_empty() { text += "Work parties\n" }
+  for party in parties {
+    text += paragraph("  {party.day.short}      ", notice(party))
+  }
+
   if not village.now.chores.is_empty() { text += "Urgent chores\n" }
   for household in neighbors {
     chore = village.now.chores.get(household) else continue
@@ -37,6 +44,11 @@ fn heading(village: Village) -> Text {
   hands = village.farm(:newcomer).done.keys().sum(stage => stage.helping_hands())
   score = " {hands} of 100 hands =="
   "\n{"== {when} ".pad_end(prose.width - score.size, '=')}{score}\n"
+}
+
+fn notice(party: Party) -> Text {
+  shortage = if party.is_full() { "" } else { " They're short of {places(party.missing)}." }
+  "{capitalized(name(party.host))} {party.stage.task}.{shortage}"
 }
 
 fn span(chore: Chore) -> Text { "{chore.first_day.short}-{chore.last_day.short}" }

@@ -24,6 +24,8 @@ pub fn season_of(week: Week) -> Season {
 
 pub fn year_of(week: Week) -> Int { (week - 1) / weeks_per_year + 1 }
 
+pub fn is_new_year(week: Week) -> Bool { (week - 1) % weeks_per_year == 0 }
+
 // This counts the given week too.
 pub fn weeks_left_in_season(week: Week) -> Int { weeks_per_season - (week - 1) % weeks_per_season }
 

@@ -9,6 +9,7 @@ import ./jobs { Job, Stage }
 import ./memory { Help, Memory }
 import ./party { Invitation, Party, muster }
 import ./people { Household, Kinship, Skill, neighbors }
+import ./plans
 import ./roster { Roster }
 
 // What the player does with a week. Work that needs no party is a `work` that asks nobody.
@@ -23,6 +24,7 @@ pub type Obstacle =
 
 pub type Village {
   pub readonly now: Situation,
+  pub readonly parties: List<Party> = [],  // the neighbors', this week
   pub readonly learned: List<Skill> = [],
   pub readonly diary: List<Entry> = [],
   farms: Map<Household, Farm>,
@@ -39,12 +41,14 @@ pub fn Village.new(seed: Int) -> Village {
     roster: Roster.new(),
   }
 
-  var village = Village {
-    now,
-    farms: Map.of(Household.all, owner => (owner, Farm.new(owner))),
-    rng,
+  var farms = Map.of_pairs([(Household.newcomer, Farm.new(:newcomer))])
+  for neighbor in neighbors {
+    next =
+      rng.choice(Stage.all.filter(stage => stage.job.kind != :crop)) else panic("there are stages")
+    farms[neighbor] = Farm.established(neighbor, next)
   }
 
+  var village = Village { now, farms, rng }
   village.begin_week()
   village
 }
@@ -89,15 +93,17 @@ pub fn Village.play(edit self, move: Move) {
   // A move that can't be made costs nothing.
   claim if fails { identical(self, old self) }
 
+  var parties = copy @parties
   match move {
     :work(job, day, asked) => {
       party = @sound_out(@open_stage(job), day, asked)
       party.book(edit @now)
-      @hold(party)
+      parties.push(party)
     }
     :rest => @note(none, :rested)
   }
 
+  for party in parties.sorted_by(each_party => Int(each_party.day)) { @hold(party) }
   @spoil_crops()
   @now.week += 1
   @begin_week()
@@ -110,6 +116,18 @@ fn Village.note(edit self, day: Day?, take event: Event) {
 fn Village.begin_week(edit self) {
   @now.roster = Roster.new()
   chores.turn_over(edit @now.chores, @now.week, edit @rng)
+  if calendar.is_new_year(@now.week) { @renew_yearly_jobs() }
+  @parties = plans.announce(edit @now, @farms, edit @rng)
+}
+
+// The player only has to bring each crop in once.
+fn Village.renew_yearly_jobs(edit self) {
+  for owner in neighbors {
+    edit farm = @farms.get(owner) else panic("every household has a farm")
+    for job in Job.all {
+      if job.kind != :building and farm.has_finished(job) { farm.start_over(job) }
+    }
+  }
 }
 
 // Turning up is a favor, whether or not the crew was enough.

@@ -69,3 +69,13 @@ test "sown wheat stands until autumn ends" {
   village.play(:rest)
   expect village.farm(:newcomer).next_stage(:wheat) == :sow
 }
+
+test "the neighbors go on building, year after year" (seed: u16) {
+  var village = Village(seed)
+  village.rest_until(101)
+  for year in 1..=5 {
+    expect village.diary.count(entry => {
+      calendar.year_of(entry.week) == year and entry.event is :work(_, true)
+    }) >= 15
+  }
+}
