@@ -13,7 +13,7 @@ pub fn show(village: Village) -> Text {
   parties = village.parties.filter(party => not party.stage.is_solo())
   if not parties.is_empty() { text += "Work parties\n" }
   for party in parties {
-    text += paragraph("  {party.day.short}      ", notice(party))
+    text += paragraph("  {party.day.short}      ", notice(village, party))
   }
 
   if not village.now.chores.is_empty() { text += "Urgent chores\n" }
@@ -46,9 +46,18 @@ fn heading(village: Village) -> Text {
   "\n{"== {when} ".pad_end(prose.width - score.size, '=')}{score}\n"
 }
 
-fn notice(party: Party) -> Text {
-  shortage = if party.is_full() { "" } else { " They're short of {places(party.missing)}." }
-  "{capitalized(name(party.host))} {party.stage.task}.{shortage}"
+fn notice(village: Village, party: Party) -> Text {
+  var text = "{capitalized(name(party.host))} {party.stage.task}."
+  if not party.is_full() {
+    can_fill = party.place_for_player(village.trades.learned()) is not none
+    text += " They're short of {places(party.missing)}{if can_fill { ", and you'd do" } else { "" }}."
+  }
+
+  if village.trades.lesson_at(party) is some(trade) {
+    text += " You could learn from the {trade.plural}."
+  }
+
+  text
 }
 
 fn span(chore: Chore) -> Text { "{chore.first_day.short}-{chore.last_day.short}" }

@@ -6,6 +6,7 @@ import ./people { Household, neighbors }
 pub type Command =
   | home(Job?)
   | call(job: Job, day: Day?, asked: List<Household>)
+  | help(Household)
   | rest
   | board
   | instructions
@@ -14,9 +15,10 @@ pub type Command =
 pub table Verb | usage: Str                 | meaning: Str {
   home         | "home [JOB]"               | "work at home, on a stage that one can do alone"
   call         | "call JOB [DAY] [NAME...]" | "call a work party, of everyone or just those named"
+  help         | "help NAME"                | "help a neighbor with their party, chore or odd jobs"
   rest         | "rest"                     | "let the week go by"
   week         | "week"                     | "see this week's news again"
-  help         | "help"                     | "see these commands"
+
   quit         | "quit"                     | "leave the village"
 }
 
@@ -61,6 +63,7 @@ pub fn parse(line: Str) -> Command {
     :rest if words.count() == 0 => :rest
     :week if words.count() == 0 => :board
     :help if words.count() == 0 => :instructions
+    :help if words.count() == words.households.size == 1 => :help(words.households[0])
     :quit if words.count() == 0 => :quit
     else => fail Mistake.misused(verb)
   }
@@ -72,6 +75,7 @@ expect parse(" Call the Holts, ashby to the BARN on thu")
   == :call(:barn, :thursday, [:holt, :ashby])
 
 expect parse("home") == :home(none) and parse("hom fie") == :home(:field) and parse("") == :board
+expect parse("help the Holts") == :help(:holt) and parse("help") == :instructions
 expect parse("dance") fails :unknown_verb
 expect parse("call barn sunday") fails :unknown_word("sunday")
 expect parse("call barn well") fails :misused(:call)

@@ -2,9 +2,16 @@
 import ./calendar { Day, Week }
 import ./jobs { Job }
 import ./party { Party }
-import ./people { Household }
+import ./people { Household, Skill }
+import ./roster { Task }
 
-pub type Event = work(party: Party, is_built: Bool) | rested | spoiled(farm: Household, job: Job)
+pub type Event =
+  | work(party: Party, is_built: Bool)
+  | helped(neighbor: Household, task: Task)
+  | remembered(neighbor: Household, favors: Int, now_owes: Int)  // what the player's help earned
+  | lesson(trade: Skill, is_learned: Bool)
+  | rested
+  | spoiled(farm: Household, job: Job)
 
 // An entry with no day is about the week as a whole.
 pub data Entry { week: Week, day: Day?, event: Event }

@@ -99,6 +99,20 @@ fn Party.seat(edit self, person: Person, role: Skill) {
   @crew.push(Shift { person, day: @day, farm: @host, task: :stage(@stage), role })
 }
 
+// Whether it's a party that the player could join at this farm.
+pub fn Party.is_open_at(self, farm: Household) -> Bool { @host == farm and not @stage.is_solo() }
+
+// The empty place that the player could fill, if there is one.
+pub fn Party.place_for_player(self, learned: [Skill]) -> Skill? {
+  @missing.first_where(role => Person.you.can_work_as(role, learned))
+}
+
+// Adds the player to a neighbor's crew, and returns the shift to book.
+pub fn Party.join(edit self, learned: [Skill]) -> Shift {
+  @seat(:you, @place_for_player(learned) else Skill.hand)
+  @crew[@crew.size - 1]
+}
+
 // Puts the crew on the roster. Those who pleaded a chore are held to it, and go nowhere else.
 pub fn Party.book(self, edit now: Situation) {
   for shift in @crew { now.roster.assign(shift) }

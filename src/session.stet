@@ -51,6 +51,7 @@ fn obey(edit village: Village, command: Command) -> Text {
   match command {
     :home(job) => work_at_home(edit village, job)
     :call(job, day, asked) => call_party(edit village, job, day, asked)
+    :help(neighbor) => take_turn(edit village, :help(neighbor))
     :rest => take_turn(edit village, :rest)
     :board => board.show(village)
     :instructions => instructions()
@@ -99,9 +100,9 @@ fn call_party(edit village: Village, job: Job, chosen: Day?, asked: [Household])
   take_turn(edit village, :work(job, best.day, asked))
 }
 
-// Of the parties, only the player's own is told in full.
+// Only the parties that the player was at are told in full.
 fn is_told_briefly(entry: Entry) -> Bool {
-  entry.event is :work(party, _) and party.host != :newcomer
+  entry.event is :work(party, _) and party.crew.all(shift => shift.person != :you)
 }
 
 fn take_turn(edit village: Village, move: Move) -> Text {

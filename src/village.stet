@@ -8,12 +8,16 @@ import ./farm { Farm }
 import ./jobs { Job, Stage }
 import ./memory { Help, Memory }
 import ./party { Invitation, Party, muster }
-import ./people { Household, Kinship, Skill, neighbors }
+import ./people { Household, Kinship, neighbors }
 import ./plans
-import ./roster { Roster }
+import ./roster { Roster, Shift, Task }
+import ./trades { Trades }
+
+// Help that comes when it's needed counts for more than a spare hand does.
+pub const favors_when_needed = 2
 
 // What the player does with a week. Work that needs no party is a `work` that asks nobody.
-pub type Move = work(job: Job, day: Day, asked: List<Household>) | rest
+pub type Move = work(job: Job, day: Day, asked: List<Household>) | help(Household) | rest
 
 // Why a move can't be made.
 pub type Obstacle =
@@ -25,7 +29,7 @@ pub type Obstacle =
 pub type Village {
   pub readonly now: Situation,
   pub readonly parties: List<Party> = [],  // the neighbors', this week
-  pub readonly learned: List<Skill> = [],
+  pub readonly trades: Trades = Trades.new(),
   pub readonly diary: List<Entry> = [],
   farms: Map<Household, Farm>,
   rng: Rng,
@@ -85,7 +89,7 @@ pub fn Village.open_stage(self, job: Job) -> Stage {
 
 // Who would come if the player called this party. Calling it gives just this result.
 pub fn Village.sound_out(self, stage: Stage, day: Day, asked: [Household]) -> Party {
-  muster(@now, Invitation { host: :newcomer, stage, day }, asked, @learned)
+  muster(@now, Invitation { host: :newcomer, stage, day }, asked, @trades.learned())
 }
 
 // Plays out the week. Fails with an Obstacle.
@@ -93,6 +97,7 @@ pub fn Village.play(edit self, move: Move) {
   // A move that can't be made costs nothing.
   claim if fails { identical(self, old self) }
 
+  known = @diary.size
   var parties = copy @parties
   match move {
     :work(job, day, asked) => {
@@ -100,11 +105,19 @@ pub fn Village.play(edit self, move: Move) {
       party.book(edit @now)
       parties.push(party)
     }
+    :help(neighbor) => {
+      if edit parties.first_where(party => party.is_open_at(neighbor)) is some(party) {
+        @join(edit party)
+      } else {
+        @help_at_home(neighbor)
+      }
+    }
     :rest => @note(none, :rested)
   }
 
   for party in parties.sorted_by(each_party => Int(each_party.day)) { @hold(party) }
   @spoil_crops()
+  @diary[known..].sort_by_int(entry => if entry.day is some(day) { Int(day) } else { Day.all.size })
   @now.week += 1
   @begin_week()
 }
@@ -130,17 +143,49 @@ fn Village.renew_yearly_jobs(edit self) {
   }
 }
 
+fn Village.join(edit self, edit party: Party) {
+  @now.roster.assign(party.join(@trades.learned()))
+  for household in party.guests() + [party.host] {
+    if household != :newcomer { @now.memory.record_company(household, @now.week) }
+  }
+}
+
+// Sees a neighbor's chore through to its end, or does odd jobs if they have none.
+fn Village.help_at_home(edit self, neighbor: Household) {
+  (day, task, favors) = if @now.chores.swap_remove(neighbor) is some(chore) {
+    (chore.first_day, Task.chore(chore.trouble), favors_when_needed)
+  } else {
+    (Day.saturday, Task.odd_jobs, 1)
+  }
+
+  @now.roster.assign(Shift { person: :you, day, farm: neighbor, task })
+  @note(day, :helped(neighbor, task))
+  @credit_player(neighbor, day, task, favors)
+}
+
+fn Village.credit_player(edit self, neighbor: Household, day: Day, task: Task, favors: Size) {
+  @now.record_help(:newcomer, neighbor, Help { favors, week: @now.week, task })
+  @note(day, :remembered(neighbor, favors, @now.memory.owes(neighbor, :newcomer)))
+}
+
 // Turning up is a favor, whether or not the crew was enough.
 fn Village.hold(edit self, party: Party) {
   edit farm = @farms.get(party.host) else panic("every household has a farm")
-  is_built = farm.work(party.stage, party.day, @now.roster, @learned)
+  is_built = farm.work(party.stage, party.day, @now.roster, @trades.learned())
   @note(party.day, :work(party, is_built))
+
+  task = Task.stage(party.stage)
   for guest in party.guests() {
-    @now.record_help(guest, party.host, Help {
-      favors: 1,
-      week: @now.week,
-      task: :stage(party.stage),
-    })
+    if guest != :newcomer {
+      @now.record_help(guest, party.host, Help { favors: 1, week: @now.week, task })
+      continue
+    }
+
+    was_needed = is_built and party.crew.size == party.stage.places().size
+    @credit_player(party.host, party.day, task, if was_needed { favors_when_needed } else { 1 })
+    trade = @trades.lesson_at(party) else continue
+    is_learned = @trades.study(trade)
+    @note(party.day, :lesson(trade, is_learned))
   }
 }
 

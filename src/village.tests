@@ -79,3 +79,64 @@ test "the neighbors go on building, year after year" (seed: u16) {
     }) >= 15
   }
 }
+
+// Rests until some neighbor's party is as described, and returns it.
+fn Village.wait_for_party(edit self, is_wanted: fn(Party) -> Bool) -> Party {
+  for _ in 0..200 {
+    found = @parties.first_where(party => not party.stage.is_solo() and is_wanted(party))
+    if found is some(party) { return party }
+    @play(:rest)
+  }
+
+  panic("no such party in ten years")
+}
+
+test "a spare hand earns one favor, and the goodwill of everyone there" {
+  var village = Village(1)
+  party = village.wait_for_party(party => party.is_full() and not party.guests().is_empty())
+  village.play(:help(party.host))
+  expect village.now.memory.owes(party.host, :newcomer) == 1
+  for neighbor in neighbors {
+    expect village.now.memory.has_worked_beside_newcomer(neighbor, village.week())
+      == (neighbor == party.host or party.guests().has(neighbor))
+  }
+}
+
+test "the missing thatcher saves the day, but only once the player has learned the trade" {
+  var village = Village(1)
+  is_trained = each(false, true)
+  party = village.wait_for_party(party => party.missing == [:thatcher])
+  if is_trained {
+    for _ in 0..2 { _ = village.trades.study(:thatcher) }
+  }
+
+  village.play(:help(party.host))
+  expect village.farm(party.host).done.has(party.stage) == is_trained
+  expect village.now.memory.owes(party.host, :newcomer) == if is_trained { 2 } else { 1 }
+}
+
+test "two days beside the mowers teach mowing" {
+  var village = Village(1)
+  for _ in 0..2 {
+    expect village.trades.learned() == []
+    village.play(:help(village.wait_for_party(party => party.stage == :mow).host))
+  }
+
+  expect village.trades.learned() == [:mower]
+}
+
+test "helping with a chore ends it and earns two favors, and odd jobs earn one" {
+  var village = Village(1)
+  busy = village.now.chores.keys()[0]
+  village.play(:help(busy))
+  expect village.now.memory.owes(busy, :newcomer) == 2 and not village.now.chores.has(busy)
+
+  idle = neighbors.first_where(neighbor => {
+    neighbor != busy
+      and not village.now.chores.has(neighbor)
+      and village.parties.all(party => party.host != neighbor)
+  }) else panic("someone is idle")
+
+  village.play(:help(idle))
+  expect village.now.memory.owes(idle, :newcomer) == 1
+}

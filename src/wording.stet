@@ -26,6 +26,17 @@ pub fn places(roles: [Skill]) -> Text {
   }))
 }
 
+// `owes` is what a neighbor owes the player.
+pub fn standing(owes: Int) -> Text {
+  if owes > 0 {
+    "they owe you {owes}"
+  } else if owes < 0 {
+    "you owe them {-owes}"
+  } else {
+    "you're square"
+  }
+}
+
 // This follows "to".
 fn purpose(task: Task) -> Text {
   match task {
@@ -97,6 +108,11 @@ fn work(party: Party, is_built: Bool, is_brief: Bool) -> Text {
 fn sentence(event: Event, is_brief: Bool) -> Text {
   match event {
     :work(party, is_built) => work(party, is_built, is_brief)
+    :helped(neighbor, task) => "You went over to {name(neighbor)} to {purpose(task)}."
+    :remembered(neighbor, favors, owes) => "{capitalized(name(neighbor))} count that as {favors.with_noun("favor", "favors")}, so {standing(owes)}."
+    :lesson(trade, false) =>
+      "You watched the {trade.plural} closely. Another such day, and you'll have the knack."
+    :lesson(trade, true) => "You've learned the trade, and can now take a {trade.name}'s place."
     :rested => "You kept to your own yard, and hoed and mended."
     :spoiled(farm, job) =>
       "{capitalized(possessive(farm))} {job.noun} was left too long, and has spoiled."
