@@ -53,6 +53,7 @@ fn notice(village: Village, party: Party) -> Text {
     text += " They're short of {places(party.missing)}{if can_fill { ", and you'd do" } else { "" }}."
   }
 
+  if party.expects(village.now, :newcomer) { text += " You owe them, and they'll look for you." }
   if village.trades.lesson_at(party) is some(trade) {
     text += " You could learn from the {trade.plural}."
   }

@@ -10,6 +10,7 @@ pub type Event =
   | helped(neighbor: Household, task: Task)
   | remembered(neighbor: Household, favors: Int, now_owes: Int)  // what the player's help earned
   | lesson(trade: Skill, is_learned: Bool)
+  | noticed(host: Household, absentees: List<Household>)
   | rested
   | spoiled(farm: Household, job: Job)
 

@@ -123,3 +123,29 @@ pub fn Party.book(self, edit now: Situation) {
     }
   }
 }
+
+// Whether the host would look for this household, and mind if it stayed away.
+pub fn Party.expects(self, now: Situation, household: Household) -> Bool {
+  not @stage.is_solo() and now.memory.owes(household, @host) > 0
+}
+
+// Those whose absence the host notices, once the day's roster is complete. The player is always
+// asked. Being at another work party is the only excuse.
+pub fn Party.absentees(self, now: Situation) -> List<Household> {
+  // Nobody is blamed who owed nothing, or who was at a work party that day.
+  claim every absentee in result {
+    now.memory.favors(@host, absentee) > now.memory.favors(absentee, @host)
+      and now.roster.shifts.all(shift => {
+        not (shift.person.household == absentee
+          and shift.day == @day
+          and shift.task is :stage(stage)
+          and not stage.is_solo())
+      })
+  }
+
+  Household.all.filter(household => {
+    has_declined = household == :newcomer
+      or @replies.any(reply => reply.household == household and reply.answer is :no(_))
+    has_declined and @expects(now, household) and not now.roster.is_at_a_party(household, @day)
+  })
+}

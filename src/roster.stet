@@ -53,6 +53,15 @@ pub fn Roster.commitment(self, household: Household, day: Day) -> Shift? {
   @shifts.first_where(shift => shift.person.household == household and shift.day == day)
 }
 
+pub fn Roster.is_at_a_party(self, household: Household, day: Day) -> Bool {
+  @shifts.any(shift => {
+    shift.person.household == household
+      and shift.day == day
+      and shift.task is :stage(stage)
+      and not stage.is_solo()
+  })
+}
+
 pub fn Roster.crew(self, farm: Household, stage: Stage, day: Day) -> List<Shift> {
   @shifts.filter(shift => shift.is_at(farm, stage, day))
 }

@@ -77,6 +77,11 @@ fn work_at_home(edit village: Village, chosen: Job?) -> Text {
   take_turn(edit village, :work(job, :monday, []))
 }
 
+// How many hosts would excuse the player for holding a party of their own on this day.
+fn excuses(village: Village, day: Day) -> Int {
+  village.parties.count(party => party.day == day and party.expects(village.now, :newcomer))
+}
+
 // With no day given, this picks the one that costs least, and won't waste the week on a short crew.
 fn call_party(edit village: Village, job: Job, chosen: Day?, asked: [Household]) -> Text {
   stage = village.open_stage(job)
@@ -88,7 +93,7 @@ fn call_party(edit village: Village, job: Job, chosen: Day?, asked: [Household])
 
   best = Day.all
       .map(day => village.sound_out(stage, day, asked))
-      .min_by(party => (party.missing.size, party.guests().size))
+      .min_by(party => (party.missing.size, -excuses(village, party.day), party.guests().size))
     else panic("a week has days")
   if not best.is_full() {
     return paragraph(

@@ -6,7 +6,7 @@ import ./chores
 import ./diary { Entry, Event }
 import ./farm { Farm }
 import ./jobs { Job, Stage }
-import ./memory { Help, Memory }
+import ./memory { Absence, Help, Memory }
 import ./party { Invitation, Party, muster }
 import ./people { Household, Kinship, neighbors }
 import ./plans
@@ -115,7 +115,7 @@ pub fn Village.play(edit self, move: Move) {
     :rest => @note(none, :rested)
   }
 
-  for party in parties.sorted_by(each_party => Int(each_party.day)) { @hold(party) }
+  @hold_all(parties.sorted_by(party => Int(party.day)))
   @spoil_crops()
   @diary[known..].sort_by_int(entry => if entry.day is some(day) { Int(day) } else { Day.all.size })
   @now.week += 1
@@ -166,6 +166,22 @@ fn Village.help_at_home(edit self, neighbor: Household) {
 fn Village.credit_player(edit self, neighbor: Household, day: Day, task: Task, favors: Size) {
   @now.record_help(:newcomer, neighbor, Help { favors, week: @now.week, task })
   @note(day, :remembered(neighbor, favors, @now.memory.owes(neighbor, :newcomer)))
+}
+
+// Hosts look for those who owed them when the week began, which is what the board showed.
+fn Village.hold_all(edit self, parties: [Party]) {
+  absentees = parties.map(party => party.absentees(@now))
+  for at, party in parties {
+    @hold(party)
+    for absentee in absentees[at] {
+      @now.memory.record_absence(party.host, absentee, Absence {
+        week: @now.week,
+        stage: party.stage,
+      })
+    }
+
+    if not absentees[at].is_empty() { @note(party.day, :noticed(party.host, absentees[at])) }
+  }
 }
 
 // Turning up is a favor, whether or not the crew was enough.

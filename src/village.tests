@@ -140,3 +140,35 @@ test "helping with a chore ends it and earns two favors, and odd jobs earn one" 
   village.play(:help(idle))
   expect village.now.memory.owes(idle, :newcomer) == 1
 }
+
+test "a host notices that the player stayed away only if a favor is owed" {
+  var village = Village(1)
+  is_owed = each(false, true)
+  party = village.wait_for_party(_ => true)
+  if is_owed { village.now.record_help(party.host, :newcomer, favors(1)) }
+  village.play(:rest)
+  expect (village.now.memory.grudge(party.host, :newcomer, village.week()) is not none) == is_owed
+}
+
+test "the player's own party is an excuse, but only on the same day" {
+  var village = Village(1)
+  day = each(Day.all)
+  party = village.wait_for_party(_ => true)
+  village.now.record_help(party.host, :newcomer, favors(1))
+  village.play(:work(:well, day, neighbors))
+  expect (village.now.memory.grudge(party.host, :newcomer, village.week()) is none)
+    == (day == party.day)
+}
+
+test "a neighbor who owes the player and pleads a chore is noticed too" {
+  var village = Village(1)
+  (busy, chore) = (village.now.chores.keys()[0], village.now.chores.values()[0])
+  village.now.chores[busy].trouble = :fever
+  village.now.record_help(:newcomer, busy, favors(1))
+  village.play(:work(:well, chore.first_day, [busy]))
+  expect village.diary.has(Entry {
+    week: 1,
+    day: chore.first_day,
+    event: :noticed(:newcomer, [busy]),
+  })
+}

@@ -113,6 +113,7 @@ fn sentence(event: Event, is_brief: Bool) -> Text {
     :lesson(trade, false) =>
       "You watched the {trade.plural} closely. Another such day, and you'll have the knack."
     :lesson(trade, true) => "You've learned the trade, and can now take a {trade.name}'s place."
+    :noticed(host, absentees) => "{capitalized(name(host))} noticed that {names(absentees)} stayed away, with a favor still owing."
     :rested => "You kept to your own yard, and hoed and mended."
     :spoiled(farm, job) =>
       "{capitalized(possessive(farm))} {job.noun} was left too long, and has spoiled."
