@@ -5,6 +5,7 @@ import ./jobs { Job }
 import ./party { Party }
 import ./people { neighbors }
 import ./prose { capitalized, listed, paragraph }
+import ./shed
 import ./village { Obstacle, Village }
 import ./wording { name, places }
 
@@ -19,7 +20,10 @@ pub fn show(village: Village) -> Text {
   if not village.now.chores.is_empty() { text += "Urgent chores\n" }
   for household in neighbors {
     chore = village.now.chores.get(household) else continue
-    text += paragraph("  {span(chore)}  ", "{capitalized(name(household))}: {chore.trouble.noun}.")
+    text += paragraph(
+      "  {span(chore)}  ",
+      "{capitalized(name(household))}: {chore.trouble.noun}.{tool_hint(village, chore)}",
+    )
   }
 
   text += "Your farm\n"
@@ -61,6 +65,15 @@ fn notice(village: Village, party: Party) -> Text {
   text
 }
 
+fn tool_hint(village: Village, chore: Chore) -> Text {
+  tool = shed.cure_for(chore.trouble) else return ""
+  match village.shed[tool] {
+    :at_home => " You could lend your {tool.name}."
+    :unmade => " They wish someone had a {tool.name}."
+    :lent(_, _) => ""
+  }
+}
+
 fn span(chore: Chore) -> Text { "{chore.first_day.short}-{chore.last_day.short}" }
 
 fn prospect(village: Village, job: Job) -> Text {
@@ -81,6 +94,12 @@ pub fn explain(obstacle: Obstacle) -> Text {
     :finished(job) => "Your {job.noun} is done already."
     :waits_for(_, earlier) => "The {earlier.noun} has to be finished first."
     :out_of_season(stage) => "{capitalized(stage.task)}: only {stage.window.phrase}."
+    :tool_is(tool, :unmade) => "You need a {tool.name} first. To make one: home {tool.name}"
+    :tool_is(tool, :at_home) => "You have a {tool.name} already."
+    :tool_is(tool, :lent(borrower, week)) =>
+      "Your {tool.name} is with {name(borrower)} until week {week}."
+    :not_wanted(tool, neighbor) =>
+      "{capitalized(name(neighbor))} have no use for a {tool.name} just now."
     :not_yours(job) => "The {job.noun} isn't one of your farm's jobs."
   }
 }

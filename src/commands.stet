@@ -2,18 +2,22 @@
 import ./calendar { Day }
 import ./jobs { Job }
 import ./people { Household, neighbors }
+import ./shed { Tool }
 
 pub type Command =
   | home(Job?)
   | call(job: Job, day: Day?, asked: List<Household>)
   | help(Household)
+  | lend(Tool, Household)
+  | make(Tool)
   | rest
   | board
   | instructions
   | quit
 
 pub table Verb | usage: Str                 | meaning: Str {
-  home         | "home [JOB]"               | "work at home, on a stage that one can do alone"
+  home         | "home [JOB or TOOL]"       | "do a one-person stage, or make a tool"
+  lend         | "lend TOOL NAME"           | "lend the tool that a neighbor's chore needs"
   call         | "call JOB [DAY] [NAME...]" | "call a work party, of everyone or just those named"
   help         | "help NAME"                | "help a neighbor with their party, chore or odd jobs"
   rest         | "rest"                     | "let the week go by"
@@ -25,9 +29,14 @@ pub table Verb | usage: Str                 | meaning: Str {
 pub type Mistake = unknown_verb | unknown_word(Text) | misused(Verb)
 
 // The words after the verb, which may come in any order.
-data Words { jobs: List<Job> = [], days: List<Day> = [], households: List<Household> = [] }
+data Words {
+  jobs: List<Job> = [],
+  days: List<Day> = [],
+  households: List<Household> = [],
+  tools: List<Tool> = [],
+}
 
-fn Words.count(self) -> Int { @jobs.size + @days.size + @households.size }
+fn Words.count(self) -> Int { @jobs.size + @days.size + @households.size + @tools.size }
 
 // Three letters are enough for any word.
 fn stands_for(word: Str, full: Str) -> Bool { word.size >= 3 and full.starts_with(word) }
@@ -40,6 +49,8 @@ fn Words.add(edit self, word: Str) {
   } else if neighbors.first_where(household => stands_for(word, "{household.name}s"))
       is some(household) {
     _ = @households.push_unique(household)
+  } else if Tool.all.first_where(tool => stands_for(word, tool.name)) is some(tool) {
+    @tools.push(tool)
   } else if word is not "the" | "to" | "on" | "and" | "with" {
     fail Mistake.unknown_word(word)
   }
@@ -56,7 +67,10 @@ pub fn parse(line: Str) -> Command {
   for word in typed[1..] { words.add(word) }
   match verb {
     :home if words.count() == words.jobs.size <= 1 => :home(words.jobs.first())
-    :call if words.jobs.size == 1 and words.days.size <= 1 => {
+    :home if words.count() == words.tools.size == 1 => :make(words.tools[0])
+    :lend if words.count() == 2 and words.tools.size == words.households.size == 1 =>
+      :lend(words.tools[0], words.households[0])
+    :call if words.jobs.size == 1 and words.days.size <= 1 and words.tools.is_empty() => {
       asked = if words.households.is_empty() { neighbors } else { words.households }
       :call(words.jobs[0], words.days.first(), asked)
     }
@@ -76,6 +90,7 @@ expect parse(" Call the Holts, ashby to the BARN on thu")
 
 expect parse("home") == :home(none) and parse("hom fie") == :home(:field) and parse("") == :board
 expect parse("help the Holts") == :help(:holt) and parse("help") == :instructions
+expect parse("lend saw to ashbys") == :lend(:saw, :ashby) and parse("home ladder") == :make(:ladder)
 expect parse("dance") fails :unknown_verb
 expect parse("call barn sunday") fails :unknown_word("sunday")
 expect parse("call barn well") fails :misused(:call)

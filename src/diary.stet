@@ -1,9 +1,11 @@
 // What the village diary records. wording.stet puts it into words.
 import ./calendar { Day, Week }
+import ./chores { Trouble }
 import ./jobs { Job }
 import ./party { Party }
 import ./people { Household, Skill }
 import ./roster { Task }
+import ./shed { Tool }
 
 pub type Event =
   | work(party: Party, is_built: Bool)
@@ -11,6 +13,9 @@ pub type Event =
   | remembered(neighbor: Household, favors: Int, now_owes: Int)  // what the player's help earned
   | lesson(trade: Skill, is_learned: Bool)
   | noticed(host: Household, absentees: List<Household>)
+  | lent(tool: Tool, borrower: Household, trouble: Trouble)
+  | returned(tool: Tool, borrower: Household)
+  | made(Tool)
   | rested
   | spoiled(farm: Household, job: Job)
 

@@ -3,8 +3,9 @@ import ./calendar { Day }
 import ./chores { Trouble }
 import ./jobs { Stage }
 import ./people { Household, Person, Skill }
+import ./shed { Tool }
 
-pub type Task = stage(Stage) | chore(Trouble) | odd_jobs
+pub type Task = stage(Stage) | chore(Trouble) | odd_jobs | loan(Tool)
 
 // One person's work for one day.
 pub data Shift { person: Person, day: Day, farm: Household, task: Task, role: Skill = :hand }

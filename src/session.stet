@@ -52,6 +52,8 @@ fn obey(edit village: Village, command: Command) -> Text {
     :home(job) => work_at_home(edit village, job)
     :call(job, day, asked) => call_party(edit village, job, day, asked)
     :help(neighbor) => take_turn(edit village, :help(neighbor))
+    :lend(tool, neighbor) => take_turn(edit village, :lend(tool, neighbor))
+    :make(tool) => take_turn(edit village, :make(tool))
     :rest => take_turn(edit village, :rest)
     :board => board.show(village)
     :instructions => instructions()
@@ -65,7 +67,7 @@ fn is_home_work(village: Village, job: Job) -> Bool {
 
 fn work_at_home(edit village: Village, chosen: Job?) -> Text {
   job = (chosen else jobs.farm_jobs.first_where(job => is_home_work(village, job)))
-    else return "There's nothing that you can do alone just now. To let the week go by, rest.\n"
+    else return "No stage can be done alone just now. To let the week go by: rest\n"
   stage = village.open_stage(job)
   if not stage.is_solo() {
     return paragraph(

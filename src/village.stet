@@ -11,13 +11,19 @@ import ./party { Invitation, Party, muster }
 import ./people { Household, Kinship, neighbors }
 import ./plans
 import ./roster { Roster, Shift, Task }
+import ./shed { Shed, Tool, Whereabouts }
 import ./trades { Trades }
 
 // Help that comes when it's needed counts for more than a spare hand does.
 pub const favors_when_needed = 2
 
 // What the player does with a week. Work that needs no party is a `work` that asks nobody.
-pub type Move = work(job: Job, day: Day, asked: List<Household>) | help(Household) | rest
+pub type Move =
+  | work(job: Job, day: Day, asked: List<Household>)
+  | help(Household)
+  | lend(Tool, Household)
+  | make(Tool)
+  | rest
 
 // Why a move can't be made.
 pub type Obstacle =
@@ -25,11 +31,14 @@ pub type Obstacle =
   | waits_for(job: Job, earlier: Job)
   | out_of_season(Stage)
   | not_yours(Job)
+  | tool_is(Tool, Whereabouts)
+  | not_wanted(Tool, Household)
 
 pub type Village {
   pub readonly now: Situation,
   pub readonly parties: List<Party> = [],  // the neighbors', this week
   pub readonly trades: Trades = Trades.new(),
+  pub readonly shed: Shed = shed.new(),
   pub readonly diary: List<Entry> = [],
   farms: Map<Household, Farm>,
   rng: Rng,
@@ -84,7 +93,12 @@ pub fn Village.open_stage(self, job: Job) -> Stage {
   }
 
   if not jobs.is_open(stage.window, @season()) { fail Obstacle.out_of_season(stage) }
+  if shed.needed_for(stage) is some(tool) { @check_tool(tool, :at_home) }
   stage
+}
+
+fn Village.check_tool(self, tool: Tool, wanted: Whereabouts) {
+  if @shed[tool] != wanted { fail Obstacle.tool_is(tool, @shed[tool]) }
 }
 
 // Who would come if the player called this party. Calling it gives just this result.
@@ -112,11 +126,18 @@ pub fn Village.play(edit self, move: Move) {
         @help_at_home(neighbor)
       }
     }
+    :lend(tool, neighbor) => @lend(tool, neighbor)
+    :make(tool) => {
+      @check_tool(tool, :unmade)
+      @shed[tool] = :at_home
+      @note(:monday, :made(tool))
+    }
     :rest => @note(none, :rested)
   }
 
   @hold_all(parties.sorted_by(party => Int(party.day)))
   @spoil_crops()
+  @take_back_tools()
   @diary[known..].sort_by_int(entry => if entry.day is some(day) { Int(day) } else { Day.all.size })
   @now.week += 1
   @begin_week()
@@ -161,6 +182,34 @@ fn Village.help_at_home(edit self, neighbor: Household) {
   @now.roster.assign(Shift { person: :you, day, farm: neighbor, task })
   @note(day, :helped(neighbor, task))
   @credit_player(neighbor, day, task, favors)
+}
+
+// The right tool ends a neighbor's chore, but the player has to do without it for a while.
+fn Village.lend(edit self, tool: Tool, neighbor: Household) {
+  @check_tool(tool, :at_home)
+  chore = @now.chores.get(neighbor) else fail Obstacle.not_wanted(tool, neighbor)
+  if shed.cure_for(chore.trouble) != tool { fail Obstacle.not_wanted(tool, neighbor) }
+
+  _ = @now.chores.swap_remove(neighbor)
+  @shed[tool] = :lent(neighbor, @now.week + shed.weeks_on_loan)
+  @now.roster.assign(Shift {
+    person: :you,
+    day: chore.first_day,
+    farm: neighbor,
+    task: :loan(tool),
+  })
+
+  @note(chore.first_day, :lent(tool, neighbor, chore.trouble))
+  @credit_player(neighbor, chore.first_day, :loan(tool), shed.favors_for_a_loan)
+}
+
+fn Village.take_back_tools(edit self) {
+  for tool in Tool.all {
+    if @shed[tool] is :lent(borrower, back_in_week) and back_in_week == @now.week + 1 {
+      @shed[tool] = :at_home
+      @note(none, :returned(tool, borrower))
+    }
+  }
 }
 
 fn Village.credit_player(edit self, neighbor: Household, day: Day, task: Task, favors: Size) {

@@ -43,6 +43,7 @@ fn purpose(task: Task) -> Text {
     :stage(stage) => stage.task
     :chore(trouble) => "deal with {trouble.noun}"
     :odd_jobs => "do odd jobs"
+    :loan(tool) => "lend a {tool.name}"
   }
 }
 
@@ -114,6 +115,10 @@ fn sentence(event: Event, is_brief: Bool) -> Text {
       "You watched the {trade.plural} closely. Another such day, and you'll have the knack."
     :lesson(trade, true) => "You've learned the trade, and can now take a {trade.name}'s place."
     :noticed(host, absentees) => "{capitalized(name(host))} noticed that {names(absentees)} stayed away, with a favor still owing."
+    :lent(tool, borrower, trouble) =>
+      "You lent your {tool.name} to {name(borrower)}, which took care of {trouble.noun}."
+    :returned(tool, borrower) => "{capitalized(name(borrower))} brought back your {tool.name}."
+    :made(tool) => "You worked at home, and made a {tool.name}."
     :rested => "You kept to your own yard, and hoed and mended."
     :spoiled(farm, job) =>
       "{capitalized(possessive(farm))} {job.noun} was left too long, and has spoiled."
