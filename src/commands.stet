@@ -1,5 +1,6 @@
 // Reads a line that the player typed.
 import ./calendar { Day }
+import ./diary { Page }
 import ./jobs { Job }
 import ./people { Household, neighbors }
 import ./shed { Tool }
@@ -11,19 +12,25 @@ pub type Command =
   | lend(Tool, Household)
   | make(Tool)
   | rest
+  | ask(Job)
+  | neighbors
+  | diary(Page)
   | board
   | instructions
   | quit
 
-pub table Verb | usage: Str                 | meaning: Str {
-  home         | "home [JOB or TOOL]"       | "do a one-person stage, or make a tool"
-  lend         | "lend TOOL NAME"           | "lend the tool that a neighbor's chore needs"
-  call         | "call JOB [DAY] [NAME...]" | "call a work party, of everyone or just those named"
-  help         | "help NAME"                | "help a neighbor with their party, chore or odd jobs"
-  rest         | "rest"                     | "let the week go by"
-  week         | "week"                     | "see this week's news again"
+pub table Verb | usage: Str                  | meaning: Str {
+  home         | "home [JOB or TOOL]"        | "do a one-person stage, or make a tool"
+  lend         | "lend TOOL NAME"            | "lend the tool that a neighbor's chore needs"
+  call         | "call JOB [DAY] [NAME...]"  | "call a work party, of everyone or just those named"
+  help         | "help NAME"                 | "help a neighbor with their party, chore or odd jobs"
+  rest         | "rest"                      | "let the week go by"
+  ask          | "ask JOB"                   | "find out who would come, and why not"
+  neighbors    | "neighbors"                 | "see their trades, their kin and their goodwill"
+  diary        | "diary [WEEK, NAME or all]" | "read the village diary"
+  week         | "week"                      | "see this week's news again"
 
-  quit         | "quit"                     | "leave the village"
+  quit         | "quit"                      | "leave the village"
 }
 
 pub type Mistake = unknown_verb | unknown_word(Text) | misused(Verb)
@@ -34,9 +41,12 @@ data Words {
   days: List<Day> = [],
   households: List<Household> = [],
   tools: List<Tool> = [],
+  pages: List<Page> = [],
 }
 
-fn Words.count(self) -> Int { @jobs.size + @days.size + @households.size + @tools.size }
+fn Words.count(self) -> Int {
+  @jobs.size + @days.size + @households.size + @tools.size + @pages.size
+}
 
 // Three letters are enough for any word.
 fn stands_for(word: Str, full: Str) -> Bool { word.size >= 3 and full.starts_with(word) }
@@ -51,7 +61,11 @@ fn Words.add(edit self, word: Str) {
     _ = @households.push_unique(household)
   } else if Tool.all.first_where(tool => stands_for(word, tool.name)) is some(tool) {
     @tools.push(tool)
-  } else if word is not "the" | "to" | "on" | "and" | "with" {
+  } else if word.to_int() is some(week) {
+    @pages.push(:week(week))
+  } else if word == "all" {
+    @pages.push(:all)
+  } else if word is not "the" | "to" | "on" | "and" | "with" | "week" {
     fail Mistake.unknown_word(word)
   }
 }
@@ -70,11 +84,18 @@ pub fn parse(line: Str) -> Command {
     :home if words.count() == words.tools.size == 1 => :make(words.tools[0])
     :lend if words.count() == 2 and words.tools.size == words.households.size == 1 =>
       :lend(words.tools[0], words.households[0])
-    :call if words.jobs.size == 1 and words.days.size <= 1 and words.tools.is_empty() => {
+    :call
+        if words.jobs.size == 1
+          and words.days.size <= 1
+          and words.tools.size + words.pages.size == 0 => {
       asked = if words.households.is_empty() { neighbors } else { words.households }
       :call(words.jobs[0], words.days.first(), asked)
     }
     :rest if words.count() == 0 => :rest
+    :ask if words.count() == words.jobs.size == 1 => :ask(words.jobs[0])
+    :neighbors if words.count() == 0 => :neighbors
+    :diary if words.count() == words.pages.size <= 1 => :diary(words.pages.first() else Page.latest)
+    :diary if words.count() == words.households.size == 1 => :diary(:about(words.households[0]))
     :week if words.count() == 0 => :board
     :help if words.count() == 0 => :instructions
     :help if words.count() == words.households.size == 1 => :help(words.households[0])
@@ -91,6 +112,7 @@ expect parse(" Call the Holts, ashby to the BARN on thu")
 expect parse("home") == :home(none) and parse("hom fie") == :home(:field) and parse("") == :board
 expect parse("help the Holts") == :help(:holt) and parse("help") == :instructions
 expect parse("lend saw to ashbys") == :lend(:saw, :ashby) and parse("home ladder") == :make(:ladder)
+expect parse("diary week 7") == :diary(:week(7)) and parse("diary holt") == :diary(:about(:holt))
 expect parse("dance") fails :unknown_verb
 expect parse("call barn sunday") fails :unknown_word("sunday")
 expect parse("call barn well") fails :misused(:call)

@@ -21,3 +21,19 @@ pub type Event =
 
 // An entry with no day is about the week as a whole.
 pub data Entry { week: Week, day: Day?, event: Event }
+
+// A part of the diary to read. `about` is the player's dealings with one neighbor.
+pub type Page = latest | week(Int) | about(Household) | all
+
+pub fn Event.involves(self, household: Household) -> Bool {
+  match self {
+    :work(party, _) => party.host == household
+      or party.guests().has(household)
+      or (party.host == :newcomer and party.refusal_by(household) is not none)
+    :noticed(host, absentees) => host == household or absentees.has(household)
+    :spoiled(farm, _) => farm == household
+    :helped(other, _) | :remembered(other, _, _) | :lent(_, other, _) | :returned(_, other) =>
+      household == other or household == :newcomer
+    :lesson(_, _) | :made(_) | :rested => household == :newcomer
+  }
+}

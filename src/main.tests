@@ -39,3 +39,23 @@ test "nothing is read after quit" with scenarios {
 test "a seed that isn't a number is refused" with scenarios {
   with_game(() => { expect run_command("--seed soon").exit_code == 2 })
 }
+
+test "asking around shows each refusal's reason, and the diary keeps it" with scenarios {
+  with_game(() => {
+    before = transcript("ask well\ndiary\n")
+    expect before.contains("Ashby - - - - - -")
+      and before.contains(`Ashby "There's fever in the house."`)
+    expect before.contains("The diary has nothing on that yet.")
+
+    page = each("diary", "diary 1", "diary ashby", "diary all")
+    (_, some(after)) = transcript("call well mon\n{page}\n").cut_text("Week 1, spring of year 1")
+      else panic("no page")
+    expect after.contains(`The Ashbys said no: "There's fever in the house."`)
+  })
+}
+
+test "the list of neighbors adds up each household's goodwill" with scenarios {
+  with_game(() => {
+    expect transcript("help ashby\nneighbors\n").contains("Goodwill 3: fair +1, they owe you 2.")
+  })
+}

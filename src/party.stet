@@ -1,5 +1,5 @@
 // Gathering a crew: who is asked, who says no, and who takes which place.
-import ./answers { Answer, Situation }
+import ./answers { Answer, Refusal, Situation }
 import ./calendar { Day }
 import ./jobs { Stage }
 import ./people { Household, Person, Skill }
@@ -25,6 +25,11 @@ pub fn Party.guests(self) -> List<Household> {
   Household.all.filter(
     guest => guest != @host and @crew.any(shift => shift.person.household == guest)
   )
+}
+
+pub fn Party.refusal_by(self, household: Household) -> Refusal? {
+  reply = try @replies.first_where(each_reply => each_reply.household == household)
+  if reply.answer is :no(reason) { reason } else { none }
 }
 
 // Works out who would come, and books nobody. The hosts have to be free that day.
@@ -144,8 +149,7 @@ pub fn Party.absentees(self, now: Situation) -> List<Household> {
   }
 
   Household.all.filter(household => {
-    has_declined = household == :newcomer
-      or @replies.any(reply => reply.household == household and reply.answer is :no(_))
+    has_declined = household == :newcomer or @refusal_by(household) is not none
     has_declined and @expects(now, household) and not now.roster.is_at_a_party(household, @day)
   })
 }

@@ -7,6 +7,7 @@ import ./diary { Entry }
 import ./jobs { Job }
 import ./people { Household }
 import ./prose { paragraph }
+import ./screens
 import ./village { Move, Obstacle, Village }
 import ./wording
 
@@ -55,6 +56,9 @@ fn obey(edit village: Village, command: Command) -> Text {
     :lend(tool, neighbor) => take_turn(edit village, :lend(tool, neighbor))
     :make(tool) => take_turn(edit village, :make(tool))
     :rest => take_turn(edit village, :rest)
+    :ask(job) => screens.soundings(village, village.open_stage(job))
+    :neighbors => screens.households(village)
+    :diary(page) => screens.diary_page(village, page)
     :board => board.show(village)
     :instructions => instructions()
     :quit => "You shoulder your pack. The village will remember you.\n"
@@ -100,7 +104,7 @@ fn call_party(edit village: Village, job: Job, chosen: Day?, asked: [Household])
   if not best.is_full() {
     return paragraph(
       "",
-      "On the best day you'd be short of {wording.places(best.missing)}, so you hold off. Name a day to go ahead anyway.",
+      "On the best day you'd be short of {wording.places(best.missing)}, so you hold off. To hear why: ask {job.name}. To go ahead anyway, name a day.",
     )
   }
 
