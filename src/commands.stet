@@ -13,6 +13,7 @@ pub type Command =
   | make(Tool)
   | rest
   | ask(Job)
+  | farm
   | neighbors
   | diary(Page)
   | board
@@ -26,6 +27,7 @@ pub table Verb | usage: Str                  | meaning: Str {
   help         | "help NAME"                 | "help a neighbor with their party, chore or odd jobs"
   rest         | "rest"                      | "let the week go by"
   ask          | "ask JOB"                   | "find out who would come, and why not"
+  farm         | "farm"                      | "see your farm, and what each stage needs"
   neighbors    | "neighbors"                 | "see their trades, their kin and their goodwill"
   diary        | "diary [WEEK, NAME or all]" | "read the village diary"
   week         | "week"                      | "see this week's news again"
@@ -93,6 +95,7 @@ pub fn parse(line: Str) -> Command {
     }
     :rest if words.count() == 0 => :rest
     :ask if words.count() == words.jobs.size == 1 => :ask(words.jobs[0])
+    :farm if words.count() == 0 => :farm
     :neighbors if words.count() == 0 => :neighbors
     :diary if words.count() == words.pages.size <= 1 => :diary(words.pages.first() else Page.latest)
     :diary if words.count() == words.households.size == 1 => :diary(:about(words.households[0]))

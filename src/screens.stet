@@ -4,8 +4,10 @@ import ./calendar { Day }
 import ./diary { Entry, Page }
 import ./jobs { Stage }
 import ./party { Party }
-import ./people { Household, neighbors }
-import ./prose { listed, paragraph }
+import ./people { Household, Skill, neighbors }
+import ./picture
+import ./prose { capitalized, listed, paragraph }
+import ./shed { Tool }
 import ./village { Village }
 import ./wording { name, places }
 
@@ -126,4 +128,76 @@ pub fn diary_page(village: Village, page: Page) -> Text {
   }
 
   text
+}
+
+// The farm, with what's left to do and the player's own means.
+pub fn homestead(village: Village) -> Text {
+  farm = village.farm(:newcomer)
+  var text = picture.draw(farm)
+  for job in jobs.farm_jobs {
+    if farm.has_finished(job) { text += "  {job.name.pad_end(7)}Finished.\n" }
+    for at, stage in job.stages().filter(each_stage => not farm.done.has(each_stage)) {
+      label = if at == 0 { job.name } else { "" }
+      text += paragraph("  {label.pad_end(7)}", "{capitalized(stage.task)}: {requirements(stage)}.")
+    }
+  }
+
+  tools = Tool.all.map(tool => match village.shed[tool] {
+    :at_home => "{tool.name}"
+    :unmade => "{tool.name} (not made yet)"
+    :lent(borrower, week) => "{tool.name} (with {name(borrower)} until week {week})"
+  })
+
+  trades = Skill.all.filter(trade => village.trades.lessons_in(trade) > 0).map(trade => {
+    if village.trades.learned().has(trade) { "{trade.name}" } else { "{trade.name} (half learned)" }
+  })
+
+  text
+    + paragraph("Tools: ", "{listed(tools)}.")
+    + paragraph(
+      "Trades: ",
+      if trades.is_empty() {
+        "none yet. They're learned at neighbors' parties."
+      } else {
+        "{listed(trades)}."
+      },
+    )
+}
+
+fn requirements(stage: Stage) -> Text {
+  crew = if shed.needed_for(stage) is some(tool) {
+    "you and a {tool.name}"
+  } else {
+    places(stage.places())
+  }
+
+  if stage.window == :always { crew } else { "{crew}, {stage.window.phrase}" }
+}
+
+pub fn epilogue(village: Village) -> Text {
+  weeks = village.week() - 1
+  memory = village.now.memory
+  var rows: List<List<Text>> = [["", "came to you", "you did for them", ""]]
+  for neighbor in neighbors {
+    rows.push([
+      "  {neighbor.surname}",
+      memory.favors(neighbor, :newcomer).with_noun("time", "times"),
+      memory.favors(:newcomer, neighbor).with_noun("favor", "favors"),
+      wording.standing(memory.owes(neighbor, :newcomer)),
+    ])
+  }
+
+  creditors = neighbors.filter(neighbor => memory.owes(:newcomer, neighbor) > 0)
+  last_word = if creditors.is_empty() {
+    "You owe nobody a thing, and they'd all come anyway. Nobody calls you the newcomer now."
+  } else {
+    "You still owe {wording.names(creditors)}. That's how they know that you're staying."
+  }
+
+  "\n{picture.draw(village.farm(:newcomer))}\n"
+    + paragraph(
+      "",
+      "Your farm is finished. It took {weeks} weeks and a hundred helping hands, and in the {calendar.season_of(weeks).name} of year {calendar.year_of(weeks)} you lay a table in the barn.",
+    )
+    + "\n{unicode.format_table(rows, [])}\n{paragraph("", last_word)}"
 }

@@ -18,7 +18,7 @@ pub fn welcome(village: Village) -> Text {
   "A HUNDRED HELPING HANDS\n\n"
     + paragraph(
       "",
-      "You've come to Nether Owing with a tent and twelve acres of thicket. Making a farm of it will take a hundred helping hands, and nobody here works for money. They remember who turned up, and who didn't. Your cousins, {kin}, will give you a start.",
+      "You've come to Nether Owing with a tent and twelve acres of thicket. Making a farm of it will take a hundred helping hands, and nobody here works for money. They remember who turned up, and who didn't. Your cousins, {kin}, will give you a start. They say that a good neighbor could do it in two years.",
     )
     + "\n"
     + instructions()
@@ -36,7 +36,7 @@ pub fn respond(edit village: Village, line: Str) -> Response {
   }
 
   text = obey(edit village, command) catch obstacle { paragraph("", board.explain(obstacle)) }
-  Response { text, is_last: command == :quit }
+  Response { text, is_last: command == :quit or village.is_won() }
 }
 
 fn correction(mistake: Mistake) -> Text {
@@ -57,6 +57,7 @@ fn obey(edit village: Village, command: Command) -> Text {
     :make(tool) => take_turn(edit village, :make(tool))
     :rest => take_turn(edit village, :rest)
     :ask(job) => screens.soundings(village, village.open_stage(job))
+    :farm => screens.homestead(village)
     :neighbors => screens.households(village)
     :diary(page) => screens.diary_page(village, page)
     :board => board.show(village)
@@ -121,5 +122,6 @@ fn take_turn(edit village: Village, move: Move) -> Text {
   known = village.diary.size
   village.play(move)
   news = village.diary[known..].map(entry => wording.entry(entry, is_told_briefly(entry)))
-  "\nFrom the village diary, week {week}\n{news.join("")}{board.show(village)}"
+  next = if village.is_won() { screens.epilogue(village) } else { board.show(village) }
+  "\nFrom the village diary, week {week}\n{news.join("")}{next}"
 }

@@ -83,6 +83,10 @@ pub fn Village.farm(self, owner: Household) -> read Farm {
   @farms.get(owner) else panic("every household has a farm")
 }
 
+pub fn Village.is_won(self) -> Bool {
+  jobs.farm_jobs.all(job => @farm(:newcomer).has_finished(job))
+}
+
 // The stage of this job that the player could work on this week. Fails with an Obstacle.
 pub fn Village.open_stage(self, job: Job) -> Stage {
   if not jobs.farm_jobs.has(job) { fail Obstacle.not_yours(job) }

@@ -1,0 +1,50 @@
+// A sensible player for the tests, who goes only by what the screens show.
+import ./calendar { Day }
+import ./jobs { Job, Stage }
+import ./party { Party }
+import ./people { Household, neighbors }
+import ./shed
+import ./village { Village }
+
+fn best_party(village: Village, stage: Stage) -> Party {
+  Day.all.map(day => village.sound_out(stage, day, neighbors)).min_by(party => party.missing.size)
+    else panic("a week has days")
+}
+
+// The way to do this neighbor a favor, and roughly what it's worth.
+fn favor_for(village: Village, neighbor: Household) -> (Text, Int) {
+  if village.parties.first_where(party => party.is_open_at(neighbor)) is some(party) {
+    return ("help {neighbor.name}", 2 + Int(party.expects(village.now, :newcomer)))
+  }
+
+  chore = village.now.chores.get(neighbor) else return ("help {neighbor.name}", 0)
+  if shed.cure_for(chore.trouble) is some(tool) and village.shed[tool] == :at_home {
+    return ("lend {tool.name} {neighbor.name}", 3)
+  }
+
+  ("help {neighbor.name}", 2)
+}
+
+// The line to type next.
+pub fn next_line(village: Village) -> Text {
+  in_order: List<Job> = [:wheat, :hay, :field, :well, :barn, :house]
+  open = in_order.filter_map(job => {
+    village.open_stage(job) catch _ { none }
+  })
+
+  for stage in open {
+    if stage.is_solo() { return "home {stage.job.name}" }
+    if best_party(village, stage).is_full() { return "call {stage.job.name}" }
+    if stage.job.kind == :crop { break }  // Goodwill is saved for the crop.
+  }
+
+  if village.shed[:ladder] == :unmade and village.farm(:newcomer).done.has(:walls) {
+    return "home ladder"
+  }
+
+  neighbor = neighbors.min_by(household => {
+    village.now.weigh(household, :newcomer, none).total() - 2 * favor_for(village, household).1
+  }) else panic("there are neighbors")
+
+  favor_for(village, neighbor).0
+}
