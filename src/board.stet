@@ -29,7 +29,7 @@ pub fn show(village: Village) -> Text {
   text += "Your farm\n"
   for job in jobs.farm_jobs {
     if village.farm(:newcomer).has_finished(job) { continue }
-    text += paragraph("  {job.name.pad_end(7)}", prospect(village, job))
+    text += paragraph("  {job.name.pad_end(7)}", prospect(village, job) + warning(village, job))
   }
 
   text
@@ -87,6 +87,12 @@ fn prospect(village: Village, job: Job) -> Text {
   if not good_days.is_empty() { return "{task}: a full crew would come {listed(good_days)}." }
   best = parties.min_by(party => party.missing.size) else panic("a week has days")
   "{task}: short of {places(best.missing)}."
+}
+
+fn warning(village: Village, job: Job) -> Text {
+  farm = village.farm(:newcomer)
+  if not farm.spoils_after(job, village.season()) { return "" }
+  " The {job.noun} spoils unless it's done this {village.season().name}!"
 }
 
 pub fn explain(obstacle: Obstacle) -> Text {

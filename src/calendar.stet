@@ -18,6 +18,8 @@ pub table Day | title: Str  | short: Str {
 
 pub type Season = spring | summer | autumn | winter
 
+pub fn Season.next(self) -> Season { Season.all[(Int(self) + 1) % Season.all.size] }
+
 pub fn season_of(week: Week) -> Season {
   Season.all[(week - 1) % weeks_per_year / weeks_per_season]
 }

@@ -20,11 +20,12 @@ pub type Command =
   | instructions
   | quit
 
+// Those before `ask` take a week.
 pub table Verb | usage: Str                  | meaning: Str {
   home         | "home [JOB or TOOL]"        | "do a one-person stage, or make a tool"
   lend         | "lend TOOL NAME"            | "lend the tool that a neighbor's chore needs"
-  call         | "call JOB [DAY] [NAME...]"  | "call a work party, of everyone or just those named"
-  help         | "help NAME"                 | "help a neighbor with their party, chore or odd jobs"
+  call         | "call JOB [DAY] [NAME...]"  | "call a work party, of everyone or those named"
+  help         | "help NAME"                 | "join their party, or help with their chores"
   rest         | "rest"                      | "let the week go by"
   ask          | "ask JOB"                   | "find out who would come, and why not"
   farm         | "farm"                      | "see your farm, and what each stage needs"

@@ -1,5 +1,5 @@
 // What has been built on one farm. `Farm.work` is the only way to finish a stage.
-import ./calendar { Day }
+import ./calendar { Day, Season }
 import ./jobs { Job, Stage }
 import ./people { Household, Skill }
 import ./roster { Roster, Shift }
@@ -54,6 +54,15 @@ pub fn Farm.has_finished(self, job: Job) -> Bool { @next_stage(job) is none }
 
 pub fn Farm.is_under_way(self, job: Job) -> Bool {
   @done.any(stage => stage.job == job) and not @has_finished(job)
+}
+
+// Whether this is a half-done crop, and the last season for its next stage.
+pub fn Farm.spoils_after(self, job: Job, season: Season) -> Bool {
+  stage = @next_stage(job) else return false
+  job.kind == :crop
+    and @is_under_way(job)
+    and jobs.is_open(stage.window, season)
+    and not jobs.is_open(stage.window, season.next())
 }
 
 pub fn Farm.is_ready_for(self, stage: Stage) -> Bool {

@@ -153,13 +153,13 @@ pub fn homestead(village: Village) -> Text {
   })
 
   text
-    + paragraph("Tools: ", "{listed(tools)}.")
+    + paragraph("Tools: ", "{tools.join("; ")}.")
     + paragraph(
       "Trades: ",
       if trades.is_empty() {
         "none yet. They're learned at neighbors' parties."
       } else {
-        "{listed(trades)}."
+        "{trades.join("; ")}."
       },
     )
 }

@@ -1,4 +1,5 @@
 // Answers each line that the player types. Only `take_turn` lets a week pass.
+import printf
 import unicode
 import ./board
 import ./calendar { Day }
@@ -27,7 +28,9 @@ pub fn welcome(village: Village) -> Text {
 
 fn instructions() -> Text {
   rows = Verb.all.map(verb => ["  {verb.usage}", "{verb.meaning}"].map(cell => copy cell))
-  unicode.format_table(rows, [])
+  lines = unicode.format_table(rows, []).lines().map(line => "{line}\n")
+  looking = Int(Verb.ask)
+  "Each of these takes the week:\n{lines[..looking].join("")}These take no time:\n{lines[looking..].join("")}"
 }
 
 pub fn respond(edit village: Village, line: Str) -> Response {
@@ -42,8 +45,7 @@ pub fn respond(edit village: Village, line: Str) -> Response {
 fn correction(mistake: Mistake) -> Text {
   match mistake {
     :unknown_verb => "That isn't a command. Type ? to see them."
-    :unknown_word(word) =>
-      "Nobody here knows what {word.percent_encode()} means. Type ? to see the commands."
+    :unknown_word(word) => "Nobody here knows what \"{printf.replace_control_chars(word)}\" means. Type ? to see the commands."
     :misused(verb) => "Say it like this: {verb.usage}"
   }
 }
@@ -72,7 +74,10 @@ fn is_home_work(village: Village, job: Job) -> Bool {
 
 fn work_at_home(edit village: Village, chosen: Job?) -> Text {
   job = (chosen else jobs.farm_jobs.first_where(job => is_home_work(village, job)))
-    else return "No stage can be done alone just now. To let the week go by: rest\n"
+    else return paragraph(
+      "",
+      "No stage can be done alone just now. You could make a tool that you lack (see: farm), or potter about the yard (rest).",
+    )
   stage = village.open_stage(job)
   if not stage.is_solo() {
     return paragraph(

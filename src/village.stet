@@ -175,10 +175,12 @@ fn Village.join(edit self, edit party: Party) {
   }
 }
 
-// Sees a neighbor's chore through to its end, or does odd jobs if they have none.
+// Sees a neighbor's chore through to its end, or does odd jobs if they have none. Help with a
+// chore, like a loan, comes on its last day, so that it's still a true excuse for the week's
+// parties.
 fn Village.help_at_home(edit self, neighbor: Household) {
   (day, task, favors) = if @now.chores.swap_remove(neighbor) is some(chore) {
-    (chore.first_day, Task.chore(chore.trouble), favors_when_needed)
+    (chore.last_day, Task.chore(chore.trouble), favors_when_needed)
   } else {
     (Day.saturday, Task.odd_jobs, 1)
   }
@@ -196,15 +198,10 @@ fn Village.lend(edit self, tool: Tool, neighbor: Household) {
 
   _ = @now.chores.swap_remove(neighbor)
   @shed[tool] = :lent(neighbor, @now.week + shed.weeks_on_loan)
-  @now.roster.assign(Shift {
-    person: :you,
-    day: chore.first_day,
-    farm: neighbor,
-    task: :loan(tool),
-  })
+  @now.roster.assign(Shift { person: :you, day: chore.last_day, farm: neighbor, task: :loan(tool) })
 
-  @note(chore.first_day, :lent(tool, neighbor, chore.trouble))
-  @credit_player(neighbor, chore.first_day, :loan(tool), shed.favors_for_a_loan)
+  @note(chore.last_day, :lent(tool, neighbor, chore.trouble))
+  @credit_player(neighbor, chore.last_day, :loan(tool), shed.favors_for_a_loan)
 }
 
 fn Village.take_back_tools(edit self) {
@@ -258,16 +255,13 @@ fn Village.hold(edit self, party: Party) {
   }
 }
 
-// A crop is lost if the time for its next stage ends with this week.
 fn Village.spoil_crops(edit self) {
-  coming = calendar.season_of(@now.week + 1)
+  if calendar.weeks_left_in_season(@now.week) > 1 { return }
+  season = @season()
   for owner in Household.all {
-    for job in Job.all.filter(each_job => each_job.kind == :crop) {
+    for job in Job.all {
       edit farm = @farms.get(owner) else panic("every household has a farm")
-      stage = farm.next_stage(job) else continue
-      is_closing = jobs.is_open(stage.window, calendar.season_of(@now.week))
-        and not jobs.is_open(stage.window, coming)
-      if farm.is_under_way(job) and is_closing {
+      if farm.spoils_after(job, season) {
         farm.start_over(job)
         @note(none, :spoiled(owner, job))
       }

@@ -127,7 +127,9 @@ fn sentence(event: Event, is_brief: Bool) -> Text {
 
 // A brief entry names households and not people, and leaves out who refused.
 pub fn entry(written: Entry, is_brief: Bool) -> Text {
-  var text = paragraph("  {written.day?.short else "   "}  ", sentence(written.event, is_brief))
+  is_sequel = written.event is :remembered(_, _, _) | :lesson(_, _) | :noticed(_, _)
+  day = if is_sequel { "" } else { written.day?.short else "" }
+  var text = paragraph("  {day.pad_end(5)}", sentence(written.event, is_brief))
   if not is_brief and written.event is :work(party, _) {
     for reply in party.replies {
       :no(reason) = reply.answer else continue
