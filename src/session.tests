@@ -1,4 +1,6 @@
+import ./audit { Books }
 import ./player
+import ./shed { Tool }
 
 test "a sensible player finishes the farm within four years, and the game ends" (seed: u16) {
   set_time_limit(120s)
@@ -26,4 +28,84 @@ test "the board warns of a crop that's about to spoil" {
 test "a strange word can't send codes to the terminal" {
   var village = Village(1)
   expect not respond(edit village, "call \u{1b}[2J").text.contains("\u{1b}")
+}
+
+type Typed =
+  | home(Job)
+  | make(Tool)
+  | lend(Tool, Household)
+  | call(Job, Day, List<Household>)
+  | help(Household)
+  | rest
+  | sensible
+
+fn Typed.line(self, village: Village) -> Text {
+  match self {
+    :home(job) => "home {job.name}"
+    :make(tool) => "home {tool.name}"
+    :lend(tool, neighbor) => "lend {tool.name} {neighbor.name}"
+    :call(job, day, asked) =>
+      "call {job.name} {day.name} {asked.map(neighbor => neighbor.name).join(" ")}"
+    :help(neighbor) => "help {neighbor.name}"
+    :rest => "rest"
+    :sensible => player.next_line(village)
+  }
+}
+
+fn audited_turn(edit village: Village, edit books: Books, line: Str) {
+  before = copy village
+  response = respond(edit village, line)
+  expect response.text.lines().all(printed => printed.size <= 80)
+  if village.week() == before.week() {
+    expect village.diary.size == before.diary.size
+      and village.now.roster.shifts == before.now.roster.shifts
+  } else {
+    books.check_week(before, village)
+  }
+}
+
+test "any game keeps the rules, and can still be finished" (seed: u16, start: List<Typed>) {
+  set_time_limit(120s)
+  var village = Village(seed), books = Books.new()
+  for typed in start { audited_turn(edit village, edit books, typed.line(village)) }
+
+  deadline = village.week() + 100
+  while not village.is_won() {
+    expect village.week() < deadline
+    audited_turn(edit village, edit books, player.next_line(village))
+  }
+}
+
+test "three years of taking and never giving can still be made good" {
+  var village = Village(each(1..=5)), books = Books.new()
+  while village.week() <= 60 {
+    audited_turn(
+      edit village,
+      edit books,
+      "call well {Day.all[village.week() % 6].name} corrigan fairley holt",
+    )
+    audited_turn(edit village, edit books, "rest")
+  }
+
+  while not village.is_won() {
+    expect village.week() < 160
+    audited_turn(edit village, edit books, player.next_line(village))
+  }
+}
+
+test "looking around and talking nonsense change nothing" (seed: u16, nonsense: Text) {
+  var village = Village(seed)
+  for _ in 0..8 { _ = respond(edit village, player.next_line(village)) }
+  var untouched = copy village
+  for line in [
+    "", "?", "week", "farm", "neighbors", "diary all", "diary -1", "ask barn", "ask well",
+    "ask house",
+  ] {
+    expect respond(edit village, line).text.lines().all(printed => printed.size <= 80)
+  }
+
+  _ = respond(edit village, "call nobody {nonsense}")
+  _ = respond(edit village, "diary {nonsense}")
+  _ = respond(edit village, "x{nonsense}")
+  expect respond(edit village, "rest") == respond(edit untouched, "rest")
 }

@@ -1,0 +1,147 @@
+// Checks whole games against the rules, by keeping separate books from the diary alone.
+import ./calendar { Day }
+import ./diary { Entry }
+import ./jobs { Stage }
+import ./party { Party }
+import ./people { Household, Person, Skill }
+import ./roster
+import ./village { Village }
+
+pub type Books {
+  favors: Map<(Household, Household), Int> = Map(),   // by giver and receiver
+  noticed: Set<(Household, Household, Int)> = Set(),  // by host, absentee and week
+  built: Set<Stage> = Set(),                          // on the player's farm
+  learned: List<Skill> = [],
+}
+
+pub fn Books.new() -> Books { Books {} }
+
+fn Books.given(self, giver: Household, receiver: Household) -> Int {
+  @favors.get((giver, receiver)) else 0
+}
+
+fn parties_in(entries: [Entry]) -> List<Party> {
+  entries.filter_map(entry => if entry.event is :work(party, _) { party } else { none })
+}
+
+fn has_sent_someone(party: Party, household: Household) -> Bool {
+  party.crew.any(shift => shift.person.household == household)
+}
+
+fn check_nobody_is_in_two_places(entries: [Entry]) {
+  var seen = List<(Person, Day?)>()
+  for entry in entries {
+    if entry.event is :helped(_, _) | :lent(_, _, _) | :made(_) { seen.push((:you, entry.day)) }
+    :work(party, _) = entry.event else continue
+    for shift in party.crew { seen.push((shift.person, entry.day)) }
+  }
+
+  expect Set.of(seen).size == seen.size
+}
+
+fn Books.has_full_crew(self, party: Party) -> Bool {
+  party.crew.size >= party.stage.places().size and Skill.all.all(trade => {
+    trade == :hand
+      or party.stage.needs(trade) <= party.crew.count(shift => {
+        shift.role == trade
+          and if shift.person == :you { @learned.has(trade) } else { shift.person.trade == trade }
+      })
+  })
+}
+
+fn Books.check_refusals(self, party: Party, all: [Party], before: Village) {
+  for reply in party.replies {
+    :no(reason) = reply.answer else continue
+    guest = reply.household
+    expect not has_sent_someone(party, guest)
+    match reason {
+      :chore(trouble) | :committed(roster.Shift { task: :chore(trouble), .. }) => {
+        expect before.now.chores.get(guest) is some(chore)
+          and chore.trouble == trouble
+          and chore.falls_on(party.day)
+        expect not all.any(other => other.day == party.day and has_sent_someone(other, guest))
+      }
+      :committed(shift) => {
+        expect all.any(
+          other => other.host == shift.farm
+            and other.day == party.day
+            and has_sent_someone(other, guest)
+        )
+      }
+      :unreturned(given, returned) => {
+        expect given.favors == @given(guest, party.host) > returned == @given(party.host, guest)
+      }
+      :absence(absence) => { expect @noticed.has((guest, party.host, absence.week)) }
+    }
+  }
+}
+
+// The absences that the diary has to mention, no more and no fewer.
+fn Books.check_absences(self, party: Party, all: [Party], entries: [Entry]) {
+  expected = Household.all.filter(household => {
+    said_no = household == :newcomer
+      or party.replies.any(reply => reply.household == household and reply.answer is :no(_))
+    is_excused = all.any(
+      other => other.day == party.day
+        and not other.stage.is_solo()
+        and has_sent_someone(other, household)
+    )
+    not party.stage.is_solo()
+      and said_no
+      and not is_excused
+      and @given(party.host, household) > @given(household, party.host)
+  })
+
+  written = entries.flat_map(entry => {
+    if entry.event is :noticed(host, absentees) and host == party.host { absentees } else { [] }
+  })
+
+  expect written == expected
+}
+
+fn Books.enter(edit self, entry: Entry) {
+  match entry.event {
+    :work(party, is_built) => {
+      if is_built and party.host == :newcomer {
+        expect party.stage.job.stages().first_where(stage => not @built.has(stage)) == party.stage
+        _ = @built.add(party.stage)
+      }
+
+      for guest in people.neighbors {
+        if guest != party.host and has_sent_someone(party, guest) {
+          @favors.increment((guest, party.host))
+        }
+      }
+    }
+    :remembered(neighbor, favors, _) => @favors.get_or_insert((:newcomer, neighbor), 0) += favors
+    :noticed(host, absentees) => for absentee in absentees {
+      _ = @noticed.add((host, absentee, entry.week))
+    }
+    :spoiled(:newcomer, job) => @built.retain(stage => stage.job != job)
+    :lesson(trade, true) => @learned.push(trade)
+    else => {}
+  }
+}
+
+// Checks the week that took the village from `before` to `after`.
+pub fn Books.check_week(edit self, before: Village, after: Village) {
+  entries = after.diary[before.diary.size..]
+  parties = parties_in(entries)
+  expect entries.all(entry => entry.week == before.week())
+  expect before.parties.all(announced => parties.any(party => party.host == announced.host))
+  check_nobody_is_in_two_places(entries)
+  for entry in entries {
+    :work(party, is_built) = entry.event else continue
+    expect is_built == @has_full_crew(party)
+    @check_refusals(party, parties, before)
+    @check_absences(party, parties, entries)
+  }
+
+  for entry in entries { @enter(entry) }
+  expect after.farm(:newcomer).done == @built
+  for giver in Household.all {
+    for receiver in Household.all {
+      expect after.now.memory.favors(giver, receiver) == @given(giver, receiver)
+    }
+  }
+}
