@@ -1,0 +1,28 @@
+#!/bin/sh
+# Plays the built game, $PROGRAM: one whole game, and then a very long and idle one.
+set -eu
+
+tr ',' '\n' > moves <<END
+home field,call field,call field,call wheat,call well,help corrigan
+lend spade brandt,call hay,lend saw fairley,call hay,help dunmore,help eklund
+call wheat,call wheat,home barn,call barn,lend saw ashby,help brandt
+help garner,help eklund,call well,home well,call barn,home house
+call house,home ladder,lend saw garner,lend spade eklund,call house,help holt
+help brandt,call barn,lend ladder corrigan,lend saw fairley,help dunmore,call barn
+help brandt,lend saw brandt,help eklund,help holt,call house,home house
+END
+
+"$PROGRAM" --seed 1 < moves > first
+grep -q 'Your farm is finished. It took 42 weeks' first
+
+# The same seed and commands give the same game.
+"$PROGRAM" --seed 1 < moves > second
+cmp first second
+
+# A thousand years of resting, and then the whole diary.
+{ yes rest | head -n 20000; echo 'diary all'; } | "$PROGRAM" --seed 2 > long
+grep -q '^Week 20000, winter of year 1000' long
+
+# Bytes that aren't text, and a line of a megabyte, are only mistakes.
+{ printf 'call \377\376\n'; head -c 1000000 /dev/zero | tr '\0' x; printf '\nrest'; } | "$PROGRAM" > odd
+grep -q '== Week 2,' odd
