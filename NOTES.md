@@ -13,3 +13,26 @@
 5. The diary tells the truth about who turned up, what got built and who noticed an absence.
 6. I can always finish my farm, however badly I've begun.
 7. Looking around or mistyping a command never costs me a week.
+
+## Other rules
+**Time**
+- A year has four seasons of five weeks, and a week has six working days.
+- Households answer at the start of the week. The neighbors ask first, so the player's party gets whoever is left.
+- A household goes to one place in a day. If it pleads a chore, it stays home that day.
+- A half-done crop spoils, and starts over, when the last season for its next stage ends. The player only has to bring each crop in once.
+
+**Goodwill**
+- It's the sum of trust (1, or 2 if generous, and 1 more between old neighbors), favors owed less favors due, kinship (2 for the host's kin, or else 1 if their own kin owe the host), and 1 for six weeks after working at a neighbor's party beside the player.
+- A noticed absence takes off 1 (2 if proud) for eight weeks, or until the absentee helps. Only the latest counts. Favors never fade.
+- A household comes if its goodwill is more than the urgency (1 to 4) of its chore that day. If not, it gives the heaviest reason.
+- A host notices the absence of anyone who was asked, owed a favor when the week began, and was at no work party that day. A chore is no excuse, and the player's own party is one. Neighbors always ask the player.
+
+**Favors**
+- A household that turns up earns 1, however many it sends, and even if the crew falls short.
+- The player earns 1 as a spare hand or for odd jobs, 2 for completing a crew or ending a chore, and 3 for a loan.
+- A tool is lent only for a chore that needs it, and is away for four weeks. Help or a loan ends a chore on its last day of that week.
+
+**Crews**
+- A person fills one place, and anyone can be a hand. A crew takes the willing households that fill the most trades, then the most places, then the most eager.
+- Two days at neighbors' parties beside a trade teach it to the player.
+- The neighbors work on one job a week in winter, two in spring and three otherwise, at most. They go ahead one place short, and put off a party that's any shorter.

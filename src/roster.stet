@@ -1,4 +1,4 @@
-// Who works where in one week. All work goes through here, and nobody can be booked twice on a day.
+// Who works where in one week. Every crew and visit is booked here, and nobody twice on a day.
 import ./calendar { Day }
 import ./chores { Trouble }
 import ./jobs { Stage }
