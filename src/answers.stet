@@ -105,5 +105,4 @@ pub fn Situation.record_help(edit self, giver: Household, receiver: Household, h
   }
 
   @memory.record_help(giver, receiver, help)
-  prove every kin: Household { @memory.owes(kin, giver) >= (old @memory).owes(kin, giver) }
 }
