@@ -14,7 +14,7 @@ Each week shows the neighbors' work parties, their urgent chores, and what could
 | `home`, `home barn` | Do a stage that one person can do. |
 | `home ladder` | Make a tool: a ladder or a handcart. |
 | `call well` | Call a work party on the best day. If no day gives a full crew, you keep the week. |
-| `call well tue brandt corrigan` | Name the day, to go ahead whatever happens, or the households to ask. |
+| `call well wed brandt corrigan` | Name the day, to go ahead whatever happens, or the households to ask. |
 | `help holt` | Join their party, or else end their chore, or else do odd jobs. |
 | `lend saw eklund` | End a chore with the tool that it needs. |
 | `rest` | Let the week go by. |
@@ -32,7 +32,7 @@ A household comes when its goodwill outweighs that day's chore, and each visit u
 ## What's proved
 - A week's roster never has anyone in two places on one day, and a household that's on it never says yes to another party that day.
 - A day's work finishes a stage exactly when it's the next one and the roster has its whole crew there, each able to do their part. No farm has a later stage without the earlier ones, and you can't do a party's stage alone.
-- The reason for a refusal is always true of that household: work that it's booked for that day, its chore on that day, favors that the host hasn't returned, or an absence that it holds against the host.
+- Every refusal has a reason, which is true of that household: work that it's booked for that day, its chore on that day, favors that the host hasn't returned, or an absence that it holds against the host.
 - Recording help adds just that many favors, changes nobody else's count, and adds at least as much to the receiver's goodwill. A household that's free and owes six favors always comes.
 - Nobody is marked absent who owed the host nothing, or whom the roster has at a work party that day.
 - A move that the village turns down changes nothing.

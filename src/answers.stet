@@ -69,6 +69,7 @@ spec fn is_real(
 
 pub fn Situation.answer(self, guest: Household, host: Household, day: Day) -> Answer {
   claim if result is :no(reason) { is_real(reason, self, guest, host, day) }
+  claim never panics  // There is always a reason to give.
   spec is_free = @roster.shifts.all(shift => shift.person.household != guest or shift.day != day)
 
   // They come exactly when they're free and the scales tip toward coming.
