@@ -2,22 +2,34 @@
 import ./calendar { Day }
 import ./diary { Entry }
 import ./jobs { Stage }
+import ./memory { Absence, Help }
 import ./party { Party }
 import ./people { Household, Person, Skill }
-import ./roster
+import ./roster { Task }
 import ./village { Village }
 
 pub type Books {
-  favors: Map<(Household, Household), Int> = Map(),   // by giver and receiver
-  noticed: Set<(Household, Household, Int)> = Set(),  // by host, absentee and week
-  built: Set<Stage> = Set(),                          // on the player's farm
+  help: Map<(Household, Household), Help> = Map(),         // by giver and receiver
+  absences: Map<(Household, Household), Absence> = Map(),  // by host and absentee
+  built: Set<Stage> = Set(),                               // on the player's farm
   learned: List<Skill> = [],
 }
 
 pub fn Books.new() -> Books { Books {} }
 
 fn Books.given(self, giver: Household, receiver: Household) -> Int {
-  @favors.get((giver, receiver)) else 0
+  @help.get((giver, receiver))?.favors else 0
+}
+
+// An absence is held for eight weeks. `credit` strikes it out sooner.
+fn Books.held(self, host: Household, absentee: Household, week: Int) -> Absence? {
+  absence = try @absences.get((host, absentee))
+  if week <= absence.week + 8 { absence } else { none }
+}
+
+fn Books.credit(edit self, giver: Household, receiver: Household, help: Help) {
+  @help[(giver, receiver)] = Help { ..help, favors: @given(giver, receiver) + help.favors }
+  _ = @absences.swap_remove((receiver, giver))
 }
 
 fn parties_in(entries: [Entry]) -> List<Party> {
@@ -62,16 +74,19 @@ fn Books.check_refusals(self, party: Party, all: [Party], before: Village) {
         expect not all.any(other => other.day == party.day and has_sent_someone(other, guest))
       }
       :committed(shift) => {
-        expect all.any(
-          other => other.host == shift.farm
+        expect shift.person.household == guest and all.any(other => {
+          other.host == shift.farm
+            and other.host != party.host
             and other.day == party.day
-            and has_sent_someone(other, guest)
-        )
+            and shift.task == :stage(other.stage)
+            and other.crew.has(shift)
+        })
       }
       :unreturned(given, returned) => {
-        expect given.favors == @given(guest, party.host) > returned == @given(party.host, guest)
+        expect @help.get((guest, party.host)) == given
+        expect given.favors > returned == @given(party.host, guest)
       }
-      :absence(absence) => { expect @noticed.has((guest, party.host, absence.week)) }
+      :absence(absence) => { expect @held(guest, party.host, before.week()) == absence }
     }
   }
 }
@@ -99,7 +114,22 @@ fn Books.check_absences(self, party: Party, all: [Party], entries: [Entry]) {
   expect written == expected
 }
 
-fn Books.enter(edit self, entry: Entry) {
+// What the player did for this neighbor, going by the week's entries.
+fn done_for(neighbor: Household, entries: [Entry]) -> Task {
+  tasks = entries.filter_map(entry => match entry.event {
+    :helped(other, task) if other == neighbor => task
+    :lent(tool, other, _) if other == neighbor => Task.loan(tool)
+    :work(party, _) if party.host == neighbor and has_sent_someone(party, :newcomer) =>
+      Task.stage(party.stage)
+    else => none
+  })
+
+  expect tasks.size == 1
+  tasks[0]
+}
+
+fn Books.enter(edit self, entry: Entry, entries: [Entry]) {
+  week = entry.week
   match entry.event {
     :work(party, is_built) => {
       if is_built and party.host == :newcomer {
@@ -109,13 +139,20 @@ fn Books.enter(edit self, entry: Entry) {
 
       for guest in people.neighbors {
         if guest != party.host and has_sent_someone(party, guest) {
-          @favors.increment((guest, party.host))
+          @credit(guest, party.host, Help { favors: 1, week, task: :stage(party.stage) })
         }
       }
     }
-    :remembered(neighbor, favors, _) => @favors.get_or_insert((:newcomer, neighbor), 0) += favors
-    :noticed(host, absentees) => for absentee in absentees {
-      _ = @noticed.add((host, absentee, entry.week))
+    :remembered(neighbor, favors, now_owes) => {
+      @credit(:newcomer, neighbor, Help { favors, week, task: done_for(neighbor, entries) })
+      expect now_owes == @given(:newcomer, neighbor) - @given(neighbor, :newcomer)
+    }
+    :noticed(host, absentees) => {
+      party = parties_in(entries).first_where(party => party.host == host) else panic("no party")
+      expect entry.day == party.day and not absentees.is_empty()
+      for absentee in absentees {
+        @absences[(host, absentee)] = Absence { week, stage: party.stage }
+      }
     }
     :spoiled(:newcomer, job) => @built.retain(stage => stage.job != job)
     :lesson(trade, true) => @learned.push(trade)
@@ -137,11 +174,18 @@ pub fn Books.check_week(edit self, before: Village, after: Village) {
     @check_absences(party, parties, entries)
   }
 
-  for entry in entries { @enter(entry) }
+  for entry in entries { @enter(entry, entries) }
   expect after.farm(:newcomer).done == @built
-  for giver in Household.all {
-    for receiver in Household.all {
-      expect after.now.memory.favors(giver, receiver) == @given(giver, receiver)
+  @check_memory(after)
+}
+
+// The households remember just what the diary says, so a refusal has nothing else to cite.
+fn Books.check_memory(self, village: Village) {
+  for one in Household.all {
+    for other in Household.all {
+      expect village.now.memory.help_from(one, other) == @help.get((one, other))
+      expect village.now.memory.grudge(one, other, village.week())
+        == @held(one, other, village.week())
     }
   }
 }

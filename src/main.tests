@@ -2,8 +2,8 @@
 import server/scenarios { run_command }
 
 // What the game prints for these lines, with its wrapping undone.
-fn transcript(lines: Str) -> Text {
-  result = run_command("--seed 1", input: lines)
+fn transcript(lines: Str, seed: Int = 1) -> Text {
+  result = run_command("--seed {seed}", input: lines)
   expect result.exit_code == 0 and result.stderr == ""
   result.stdout.words().list().join(" ")
 }
@@ -57,5 +57,13 @@ test "asking around shows each refusal's reason, and the diary keeps it" with sc
 test "the list of neighbors adds up each household's goodwill" with scenarios {
   with_game(() => {
     expect transcript("help ashby\nneighbors\n").contains("Goodwill 3: fair +1, they owe you 2.")
+  })
+}
+
+test "a refusal cites the week and the work that really happened" with scenarios {
+  with_game(() => {
+    expect transcript("rest\ncall well\nask well\n", seed: 5).contains(
+      `Brandt "We came in week 2 to dig the well shaft. You've yet to do a thing for us." (Mon)`
+    )
   })
 }
