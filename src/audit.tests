@@ -61,7 +61,32 @@ fn Books.has_full_crew(self, party: Party) -> Bool {
   })
 }
 
-fn Books.check_refusals(self, party: Party, all: [Party], before: Village) {
+// The day on which the player put an end to this household's chore, if the week has one.
+fn day_chore_ended(household: Household, entries: [Entry]) -> Day? {
+  entry = try entries.first_where(each_entry => {
+    each_entry.event is :helped(other, :chore(_)) | :lent(_, other, _) and other == household
+  })
+
+  entry.day
+}
+
+// Help at a neighbor's home is for the chore that they really had, and comes on its last day.
+fn check_home_help(entry: Entry, before: Village) {
+  match entry.event {
+    :helped(neighbor, :chore(trouble)) | :lent(_, neighbor, trouble) => {
+      expect before.now.chores.get(neighbor) is some(chore)
+        and chore.trouble == trouble
+        and entry.day == chore.last_day
+    }
+    :helped(neighbor, task) => {
+      expect task == :odd_jobs and not before.now.chores.has(neighbor)
+    }
+    else => {}
+  }
+}
+
+fn Books.check_refusals(self, party: Party, entries: [Entry], before: Village) {
+  all = parties_in(entries)
   for reply in party.replies {
     :no(reason) = reply.answer else continue
     guest = reply.household
@@ -70,7 +95,8 @@ fn Books.check_refusals(self, party: Party, all: [Party], before: Village) {
       :chore(trouble) | :committed(roster.Shift { task: :chore(trouble), .. }) => {
         expect before.now.chores.get(guest) is some(chore)
           and chore.trouble == trouble
-          and chore.falls_on(party.day)
+          and Int(chore.first_day) <= Int(party.day) <= Int(chore.last_day)
+        if day_chore_ended(guest, entries) is some(ended) { expect Int(party.day) <= Int(ended) }
         expect not all.any(other => other.day == party.day and has_sent_someone(other, guest))
       }
       :committed(shift) => {
@@ -168,9 +194,10 @@ pub fn Books.check_week(edit self, before: Village, after: Village) {
   expect before.parties.all(announced => parties.any(party => party.host == announced.host))
   check_nobody_is_in_two_places(entries)
   for entry in entries {
+    check_home_help(entry, before)
     :work(party, is_built) = entry.event else continue
     expect is_built == @has_full_crew(party)
-    @check_refusals(party, parties, before)
+    @check_refusals(party, entries, before)
     @check_absences(party, parties, entries)
   }
 

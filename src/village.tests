@@ -194,3 +194,17 @@ test "a ladder has to be made before it's lent, and is made only once" {
   village.play(:make(:ladder))
   expect village.play(:make(:ladder)) fails :tool_is(:ladder, :at_home)
 }
+
+test "a chore is pleaded up to the day on which the player ends it, and never after" {
+  var village = Village(5)
+  expect village.now.chores[:brandt].trouble == :ditch
+  village.play(each(Move.help(:brandt), Move.lend(:spade, :brandt)))
+  plea = village.diary.find_where(entry => {
+    entry.event is :work(party, _) and party.refusal_by(:brandt) == :chore(:ditch)
+  }) else panic("the Brandts plead their ditch on Friday")
+
+  help = village.diary.find_where(entry => entry.event is :helped(_, _) | :lent(_, _, _))
+    else panic("the help is in the diary")
+  expect plea < help and village.diary[help].day == :saturday
+  expect village.now.chores.get(:brandt)?.trouble != :ditch
+}
