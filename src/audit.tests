@@ -1,7 +1,7 @@
 // Checks whole games against the rules, by keeping separate books from the diary alone.
 import ./calendar { Day }
 import ./diary { Entry }
-import ./jobs { Stage }
+import ./jobs { Job, Stage }
 import ./memory { Absence, Help }
 import ./party { Party }
 import ./people { Household, Person, Skill }
@@ -11,11 +11,51 @@ import ./village { Village }
 pub type Books {
   help: Map<(Household, Household), Help> = Map(),         // by giver and receiver
   absences: Map<(Household, Household), Absence> = Map(),  // by host and absentee
-  built: Set<Stage> = Set(),                               // on the player's farm
+  built: Map<Household, Set<Stage>>,
   learned: List<Skill> = [],
 }
 
-pub fn Books.new() -> Books { Books {} }
+// The neighbors' farms as they stand in week 1 are all that the diary doesn't tell.
+pub fn Books.new(village: Village) -> Books {
+  expect village.week() == 1 and village.farm(:newcomer).done.is_empty()
+  Books { built: Map.of(Household.all, owner => (owner, copy village.farm(owner).done)) }
+}
+
+// Each stage needs all those to its left. This is written out so that it doesn't rest on jobs.stet.
+const orders_of_work: List<List<Stage>> = [
+  [:brush, :fell, :stumps, :sow, :reap, :thresh],
+  [:shaft, :lining, :windlass, :cellar, :walls, :rafters, :roofing, :limewash],
+  [:mow, :stack],
+  [:pegs, :hew, :footings, :raising, :thatch],
+  [:strip, :rethatch],
+  [:haul, :walling],
+  [:logging],
+]
+
+fn Books.is_next(self, owner: Household, stage: Stage) -> Bool {
+  orders_of_work.any(order => order.first_where(other => not @built[owner].has(other)) == stage)
+}
+
+// Whether this farm has a half-done crop, and the last week for its next stage is over.
+fn Books.is_spoiled(self, owner: Household, job: Job, week: Int) -> Bool {
+  (begun, next) = match (job, week % 20) {
+    (:hay, 10) => (Stage.mow, Stage.stack)
+    (:wheat, 15) => (Stage.sow, Stage.reap)
+    (:wheat, 0) => (Stage.reap, Stage.thresh)
+    else => return false
+  }
+
+  @built[owner].has(begun) and not @built[owner].has(next)
+}
+
+// Each spring, the neighbors begin again on the crops and the upkeep that they had finished.
+fn Books.begin_year(edit self) {
+  for owner in people.neighbors {
+    for last in [Stage.stack, :thresh, :rethatch, :walling, :logging] {
+      if @built[owner].has(last) { @built[owner].retain(stage => stage.job != last.job) }
+    }
+  }
+}
 
 fn Books.given(self, giver: Household, receiver: Household) -> Int {
   @help.get((giver, receiver))?.favors else 0
@@ -158,10 +198,9 @@ fn Books.enter(edit self, entry: Entry, entries: [Entry]) {
   week = entry.week
   match entry.event {
     :work(party, is_built) => {
-      if is_built and party.host == :newcomer {
-        expect party.stage.job.stages().first_where(stage => not @built.has(stage)) == party.stage
-        _ = @built.add(party.stage)
-      }
+      expect @is_next(party.host, party.stage)
+      expect jobs.is_open(party.stage.window, calendar.season_of(week))
+      if is_built { _ = @built[party.host].add(party.stage) }
 
       for guest in people.neighbors {
         if guest != party.host and has_sent_someone(party, guest) {
@@ -180,7 +219,10 @@ fn Books.enter(edit self, entry: Entry, entries: [Entry]) {
         @absences[(host, absentee)] = Absence { week, stage: party.stage }
       }
     }
-    :spoiled(:newcomer, job) => @built.retain(stage => stage.job != job)
+    :spoiled(owner, job) => {
+      expect @is_spoiled(owner, job, week)
+      @built[owner].retain(stage => stage.job != job)
+    }
     :lesson(trade, true) => @learned.push(trade)
     else => {}
   }
@@ -202,7 +244,12 @@ pub fn Books.check_week(edit self, before: Village, after: Village) {
   }
 
   for entry in entries { @enter(entry, entries) }
-  expect after.farm(:newcomer).done == @built
+  if before.week() % 20 == 0 { @begin_year() }
+  for owner in Household.all {
+    expect Job.all.all(job => not @is_spoiled(owner, job, before.week()))
+    expect after.farm(owner).done == @built[owner]
+  }
+
   @check_memory(after)
 }
 

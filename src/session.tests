@@ -66,7 +66,7 @@ fn audited_turn(edit village: Village, edit books: Books, line: Str) {
 
 test "any game keeps the rules, and can still be finished" (seed: u16, start: List<Typed>) {
   set_time_limit(120s)
-  var village = Village(seed), books = Books.new()
+  var village = Village(seed), books = Books.new(village)
   for typed in start { audited_turn(edit village, edit books, typed.line(village)) }
 
   deadline = village.week() + 100
@@ -77,7 +77,7 @@ test "any game keeps the rules, and can still be finished" (seed: u16, start: Li
 }
 
 test "three years of taking and never giving can still be made good" {
-  var village = Village(each(1..=5)), books = Books.new()
+  var village = Village(each(1..=5)), books = Books.new(village)
   while village.week() <= 60 {
     audited_turn(
       edit village,
