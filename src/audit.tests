@@ -1,6 +1,6 @@
 // Checks whole games against the rules, by keeping separate books from the diary alone.
 import ./calendar { Day }
-import ./diary { Entry }
+import ./diary { Entry, Event }
 import ./jobs { Job, Stage }
 import ./memory { Absence, Help }
 import ./party { Party }
@@ -101,6 +101,70 @@ fn Books.has_full_crew(self, party: Party) -> Bool {
   })
 }
 
+// The entry agrees with itself: those who turned up were willing, and what's missing is the rest.
+fn check_attendance(party: Party, day: Day?) {
+  expect day == party.day
+  for shift in party.crew {
+    household = shift.person.household
+    expect shift.day == party.day and shift.farm == party.host and shift.task == :stage(party.stage)
+    expect household == party.host
+      or household == :newcomer
+      or party.replies.any(reply => reply.household == household and reply.answer is :yes(_))
+  }
+
+  for role in Skill.all {
+    present = party.crew.count(shift => shift.role == role)
+    expect party.missing.count(place => place == role) == max(party.stage.needs(role) - present, 0)
+  }
+}
+
+// The neighbors' parties are held just as they were announced, apart from the player.
+fn check_announcements(announced: [Party], held: [Party]) {
+  expect held.count(party => party.host != :newcomer) == announced.size
+  for party in announced {
+    expect held.any(other => {
+      (other.host, other.stage, other.day) == (party.host, party.stage, party.day)
+        and other.replies == party.replies
+        and other.crew.filter(shift => shift.person != :you) == party.crew
+    })
+  }
+}
+
+// What the player's deed should earn, and from whom.
+fn Books.earned_by(self, deed: Event) -> (Household, Int)? {
+  match deed {
+    :lent(_, neighbor, _) => (neighbor, 3)
+    :helped(neighbor, task) => (neighbor, if task is :chore(_) { 2 } else { 1 })
+    :work(party, is_built) if party.host != :newcomer => {
+      others = Party { ..party, crew: party.crew.filter(shift => shift.person != :you) }
+      (party.host, if is_built and not @has_full_crew(others) { 2 } else { 1 })
+    }
+    else => none
+  }
+}
+
+// The one thing that the player did with the week.
+pub fn players_deed(entries: [Entry]) -> Event {
+  deeds = entries.filter(entry => match entry.event {
+    :work(party, _) => has_sent_someone(party, :newcomer)
+    :helped(_, _) | :lent(_, _, _) | :made(_) | :rested => true
+    :remembered(_, _, _) | :lesson(_, _) | :noticed(_, _) | :returned(_, _) | :spoiled(_, _) =>
+      false
+  })
+
+  expect deeds.size == 1
+  deeds[0].event
+}
+
+// None of the player's help goes unthanked, and nothing else is thanked.
+fn Books.check_thanks(self, entries: [Entry]) {
+  thanks = entries.filter_map(entry => {
+    if entry.event is :remembered(neighbor, favors, _) { (neighbor, favors) } else { none }
+  })
+
+  expect thanks.size <= 1 and thanks.first() == @earned_by(players_deed(entries))
+}
+
 // The day on which the player put an end to this household's chore, if the week has one.
 fn day_chore_ended(household: Household, entries: [Entry]) -> Day? {
   entry = try entries.first_where(each_entry => {
@@ -180,18 +244,13 @@ fn Books.check_absences(self, party: Party, all: [Party], entries: [Entry]) {
   expect written == expected
 }
 
-// What the player did for this neighbor, going by the week's entries.
-fn done_for(neighbor: Household, entries: [Entry]) -> Task {
-  tasks = entries.filter_map(entry => match entry.event {
-    :helped(other, task) if other == neighbor => task
-    :lent(tool, other, _) if other == neighbor => Task.loan(tool)
-    :work(party, _) if party.host == neighbor and has_sent_someone(party, :newcomer) =>
-      Task.stage(party.stage)
-    else => none
-  })
-
-  expect tasks.size == 1
-  tasks[0]
+fn task_of(deed: Event) -> Task {
+  match deed {
+    :helped(_, task) => task
+    :lent(tool, _, _) => :loan(tool)
+    :work(party, _) => :stage(party.stage)
+    else => panic("only help is thanked")
+  }
 }
 
 fn Books.enter(edit self, entry: Entry, entries: [Entry]) {
@@ -209,7 +268,7 @@ fn Books.enter(edit self, entry: Entry, entries: [Entry]) {
       }
     }
     :remembered(neighbor, favors, now_owes) => {
-      @credit(:newcomer, neighbor, Help { favors, week, task: done_for(neighbor, entries) })
+      @credit(:newcomer, neighbor, Help { favors, week, task: task_of(players_deed(entries)) })
       expect now_owes == @given(:newcomer, neighbor) - @given(neighbor, :newcomer)
     }
     :noticed(host, absentees) => {
@@ -233,12 +292,16 @@ pub fn Books.check_week(edit self, before: Village, after: Village) {
   entries = after.diary[before.diary.size..]
   parties = parties_in(entries)
   expect entries.all(entry => entry.week == before.week())
-  expect before.parties.all(announced => parties.any(party => party.host == announced.host))
+  expect after.week() == before.week() + 1 and after.diary[..before.diary.size] == before.diary
+  expect entries.filter_map(entry => entry.day.map(day => Int(day))).is_sorted()
+  check_announcements(before.parties, parties)
+  @check_thanks(entries)
   check_nobody_is_in_two_places(entries)
   for entry in entries {
     check_home_help(entry, before)
     :work(party, is_built) = entry.event else continue
     expect is_built == @has_full_crew(party)
+    check_attendance(party, entry.day)
     @check_refusals(party, entries, before)
     @check_absences(party, parties, entries)
   }

@@ -1,4 +1,5 @@
 import ./audit { Books }
+import ./diary { Event }
 import ./player
 import ./shed { Tool }
 
@@ -52,6 +53,24 @@ fn Typed.line(self, village: Village) -> Text {
   }
 }
 
+fn is_record_of(command: Command, deed: Event) -> Bool {
+  match (command, deed) {
+    (:home(job), :work(party, _)) =>
+      party.host == :newcomer and party.stage.is_solo() and (job is none or job == party.stage.job)
+    (:call(job, day, asked), :work(party, _)) => party.host == :newcomer
+      and party.stage.job == job
+      and (day is none or day == party.day)
+      and party.replies.map(reply => reply.household) == asked
+    (:help(neighbor), :work(party, _)) => party.host == neighbor
+    (:help(neighbor), :helped(other, _)) => other == neighbor
+    (:lend(tool, neighbor), _) =>
+      deed is :lent(lent, borrower, _) and (lent, borrower) == (tool, neighbor)
+    (:make(tool), _) => deed == :made(tool)
+    (:rest, :rested) => true
+    else => false
+  }
+}
+
 fn audited_turn(edit village: Village, edit books: Books, line: Str) {
   before = copy village
   response = respond(edit village, line)
@@ -61,6 +80,10 @@ fn audited_turn(edit village: Village, edit books: Books, line: Str) {
       and village.now.roster.shifts == before.now.roster.shifts
   } else {
     books.check_week(before, village)
+    expect is_record_of(
+      commands.parse(line),
+      audit.players_deed(village.diary[before.diary.size..]),
+    )
   }
 }
 
