@@ -71,6 +71,16 @@ fn is_record_of(command: Command, deed: Event) -> Bool {
   }
 }
 
+// A week's news is all of its entries, in order, and in full wherever the player turned up.
+fn check_news(text: Str, week: Int, entries: [Entry]) {
+  news = entries.map(entry => {
+    was_away = entry.event is :work(party, _) and not party.crew.any(shift => shift.person == :you)
+    wording.entry(entry, was_away)
+  })
+
+  expect text.starts_with("\nFrom the village diary, week {week}\n{news.join("")}\n")
+}
+
 fn audited_turn(edit village: Village, edit books: Books, line: Str) {
   before = copy village
   response = respond(edit village, line)
@@ -80,10 +90,9 @@ fn audited_turn(edit village: Village, edit books: Books, line: Str) {
       and village.now.roster.shifts == before.now.roster.shifts
   } else {
     books.check_week(before, village)
-    expect is_record_of(
-      commands.parse(line),
-      audit.players_deed(village.diary[before.diary.size..]),
-    )
+    entries = village.diary[before.diary.size..]
+    expect is_record_of(commands.parse(line), audit.players_deed(entries))
+    check_news(response.text, before.week(), entries)
   }
 }
 
