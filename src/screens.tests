@@ -1,7 +1,10 @@
 // Reads the screens as the player does, and compares them with the village that they describe.
+import ./audit
 import ./diary { Event }
+import ./jobs { Job }
 import ./player
 import ./session
+import ./wording { unwrapped }
 
 // A village some way into a game, with a lazy week now and then to stir up some grudges.
 fn played(seed: Int, weeks: Int) -> Village {
@@ -71,5 +74,103 @@ test "a household's page has just the player's dealings with it" (seed: u16) {
   for neighbor in neighbors {
     expect shown(village, "diary {neighbor.name}")
       == page_of(village.diary.filter(entry => is_dealing(entry.event, neighbor)), 22)
+  }
+}
+
+type WeeksPlayed = Int where 0 <= it <= 24
+
+// The diary's entries for the week, if the player types this line.
+fn entries_after(village: Village, line: Str) -> List<Entry> {
+  var later = copy village
+  _ = session.respond(edit later, line)
+  copy later.diary[village.diary.size..]
+}
+
+// What really happens if the player calls everyone on that day.
+fn called(village: Village, job: Job, day: Day) -> Party {
+  :work(party, _) = audit.players_deed(entries_after(village, "call {job.name} {day.name}"))
+    else panic("a named day always goes ahead")
+  party
+}
+
+fn jobs_for_a_party(village: Village) -> List<Job> {
+  jobs.farm_jobs.filter(job => (not village.open_stage(job).is_solo()) catch _ { false })
+}
+
+// The cells after this label, in the table that `ask` prints.
+fn row_of(screen: Str, label: Str) -> List<Text> {
+  line = screen.lines().first_where(each_line => each_line.starts_with("  {label} "))
+    else panic("there's no such row")
+  line.trim().trim_prefix(label).words().map(word => copy word)
+}
+
+// The reasons below the table that are this household's, and are given for this day.
+fn reasons_for(screen: Str, neighbor: Household, day: Day) -> List<Text> {
+  (_, some(below)) = screen.cut_text("not needed.)") else panic("there's no key")
+  below.replace("\n            ", " ").lines().filter_map(line => {
+    said = try line.strip_prefix("  {neighbor.surname}")
+    (words, days) = said.cut('(')
+    if days is some(listed_days) and not listed_days.contains(day.short) { return none }
+    unwrapped(words)
+  })
+}
+
+test "ask foretells just what a call brings, with a reason for each refusal" (
+  seed: u16,
+  weeks: WeeksPlayed,
+) {
+  set_time_limit(120s)
+  village = played(seed, weeks)
+  for job in jobs_for_a_party(village) {
+    screen = shown(village, "ask {job.name}")
+    expect screen.contains("Mon  Tue  Wed  Thu  Fri  Sat")
+    for at, day in Day.all {
+      party = called(village, job, day)
+      expect row_of(screen, "Short by")[at] == "{party.missing.size}"
+      for neighbor in neighbors {
+        cell = row_of(screen, neighbor.surname)[at]
+        given = reasons_for(screen, neighbor, day)
+        if village.now.answer(neighbor, :newcomer, day) is :no(reason) {
+          expect cell == "-" and given == [wording.refusal(neighbor, reason)]
+          expect party.refusal_by(neighbor) == reason
+        } else {
+          has_come = party.crew.any(shift => shift.person.household == neighbor)
+          expect cell == (if has_come { "YES" } else { "yes" }) and given.is_empty()
+        }
+      }
+    }
+  }
+}
+
+// The line of the board that starts with these words, with its wrapping undone.
+fn board_line(village: Village, start: Str) -> Text {
+  shown(village, "week")
+      .replace("\n    ", " ")
+      .lines()
+      .map(line => unwrapped(line))
+      .first_where(line => line.starts_with(start))
+    else panic("the board has no such line")
+}
+
+test "the board names the days that give a full crew, and the hosts who'll notice" (
+  seed: u16,
+  weeks: WeeksPlayed,
+) {
+  set_time_limit(120s)
+  village = played(seed, weeks)
+  for job in jobs_for_a_party(village) {
+    line = board_line(village, "{job.name} ")
+    for day in Day.all {
+      expect (line.contains("any day") or line.contains(day.short))
+        == called(village, job, day).is_full()
+    }
+  }
+
+  after_resting = entries_after(village, "rest")
+  for party in village.parties.filter(each_party => not each_party.stage.is_solo()) {
+    line = board_line(village, "{party.day.short} The {party.host.surname}s {party.stage.task}.")
+    expect line.contains("they'll look for you") == after_resting.any(entry => {
+      entry.event is :noticed(host, absentees) and host == party.host and absentees.has(:newcomer)
+    })
   }
 }
