@@ -33,7 +33,27 @@ fn instructions() -> Text {
   "Each of these takes the week:\n{lines[..looking].join("")}These take no time:\n{lines[looking..].join("")}"
 }
 
+spec fn is_looking_around(command: Command) -> Bool {
+  command is :ask(_) | :farm | :neighbors | :diary(_) | :board | :instructions | :quit
+}
+
 pub fn respond(edit village: Village, line: Str) -> Response {
+  // Mistyping and looking around change nothing at all.
+  claim if commands.parse(line) fails _ { identical(village, old village) }
+  claim if commands.parse(line) returns command {
+    if is_looking_around(command) { identical(village, old village) }
+  }
+
+  // Nor does any other line, unless it takes just one week and is answered with that week's diary.
+  claim identical(village, old village)
+    or (village.week() == (old village).week() + 1
+      and result.text.starts_with("\nFrom the village diary"))
+
+  // Resting and helping are never turned down.
+  claim if commands.parse(line) returns command {
+    if command is :rest | :help(_) { village.week() == (old village).week() + 1 }
+  }
+
   command = commands.parse(line) catch mistake {
     return Response { text: paragraph("", correction(mistake)) }
   }

@@ -141,3 +141,17 @@ test "looking around and talking nonsense change nothing" (seed: u16, nonsense: 
   _ = respond(edit village, "x{nonsense}")
   expect respond(edit village, "rest") == respond(edit untouched, "rest")
 }
+
+test "no words after a verb for looking around make it take the week" {
+  village = Village(1)
+  verb = each("ask", "farm", "neighbors", "diary", "week", "quit", "?")
+  words = ["", "well", "field", "holt", "saw", "ladder", "mon", "1", "all", "the", "rest"]
+  for first in words {
+    for second in words {
+      var same = copy village
+      _ = respond(edit same, "{verb.first_bytes(3)} {first} {second}")
+      _ = respond(edit same, "{verb} {first} {second}")
+      expect same.week() == 1
+    }
+  }
+}

@@ -114,6 +114,8 @@ pub fn Village.sound_out(self, stage: Stage, day: Day, asked: [Household]) -> Pa
 pub fn Village.play(edit self, move: Move) {
   // A move that can't be made costs nothing.
   claim if fails { identical(self, old self) }
+  claim if succeeds { @now.week == old @now.week + 1 }
+  claim if move is :rest | :help(_) { succeeds }
 
   known = @diary.size
   var parties = copy @parties
