@@ -105,5 +105,12 @@ pub fn Situation.record_help(edit self, giver: Household, receiver: Household, h
       >= (old self).weigh(receiver, giver, day).total() + help.favors
   }
 
+  // Nor does any other household think less of the giver for it.
+  claim every other: Household {
+    every day: Day {
+      @weigh(other, giver, day).total() >= (old self).weigh(other, giver, day).total()
+    }
+  }
+
   @memory.record_help(giver, receiver, help)
 }

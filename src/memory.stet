@@ -19,6 +19,13 @@ pub type Memory {
   company: Map<Household, Week>,                   // when each last worked beside the newcomer
 }
 
+// Whether every favor that was remembered earlier still is.
+pub spec fn Memory.keeps_all_help(self, earlier: Memory) -> Bool {
+  every giver: Household {
+    every receiver: Household { @favors(giver, receiver) >= earlier.favors(giver, receiver) }
+  }
+}
+
 pub fn Memory.new() -> Memory { Memory { help: Map(), absences: Map(), company: Map() } }
 
 pub fn Memory.help_from(self, giver: Household, receiver: Household) -> Help? {
@@ -50,6 +57,10 @@ pub fn Memory.record_help(edit self, giver: Household, receiver: Household, help
 }
 
 pub fn Memory.record_absence(edit self, host: Household, absentee: Household, absence: Absence) {
+  claim every a: Household {
+    every b: Household { @help_from(a, b) == (old self).help_from(a, b) }
+  }
+
   @absences[(host, absentee)] = absence
 }
 

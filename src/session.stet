@@ -49,6 +49,9 @@ pub fn respond(edit village: Village, line: Str) -> Response {
     or (village.week() == (old village).week() + 1
       and result.text.starts_with("\nFrom the village diary"))
 
+  // No line makes anyone forget a favor.
+  claim village.now.memory.keeps_all_help((old village).now.memory)
+
   // Resting and helping are never turned down.
   claim if commands.parse(line) returns command {
     if command is :rest | :help(_) { village.week() == (old village).week() + 1 }

@@ -155,3 +155,26 @@ test "no words after a verb for looking around make it take the week" {
     }
   }
 }
+
+fn goodwill(village: Village, neighbor: Household) -> Int {
+  village.now.weigh(neighbor, :newcomer, none).total()
+}
+
+test "after a week of helping, nobody thinks less of the player than after a week of rest" (
+  seed: u16,
+  start: List<Typed>,
+) {
+  set_time_limit(120s)
+  var village = Village(seed)
+  for typed in start { _ = respond(edit village, typed.line(village)) }
+  var idle = copy village
+  idle.play(:rest)
+  for neighbor in people.neighbors {
+    for move in [Move.help(neighbor), :lend(:saw, neighbor), :lend(:spade, neighbor)] {
+      var helpful = copy village
+      helpful.play(move) catch :tool_is(_, _) | :not_wanted(_, _) { continue }
+      expect goodwill(helpful, neighbor) > goodwill(idle, neighbor)
+      expect people.neighbors.all(other => goodwill(helpful, other) >= goodwill(idle, other))
+    }
+  }
+}

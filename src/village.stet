@@ -43,6 +43,8 @@ pub type Village {
   farms: Map<Household, Farm>,
   rng: Rng,
 }
+  // Help is never forgotten.
+  claim every method { @now.memory.keeps_all_help((old self).now.memory) }
 
 pub fn Village.new(seed: Int) -> Village {
   var rng = random.new(seed)
@@ -110,6 +112,14 @@ pub fn Village.sound_out(self, stage: Stage, day: Day, asked: [Household]) -> Pa
   muster(@now, Invitation { host: :newcomer, stage, day }, asked, @trades.learned())
 }
 
+// Whether each household in this crew, apart from the hosts, has gained a favor with them.
+spec fn has_credited(later: Memory, earlier: Memory, party: Party) -> Bool {
+  every shift in party.crew {
+    guest = shift.person.household
+    guest == party.host or later.favors(guest, party.host) > earlier.favors(guest, party.host)
+  }
+}
+
 // Plays out the week. Fails with an Obstacle.
 pub fn Village.play(edit self, move: Move) {
   // A move that can't be made costs nothing.
@@ -117,7 +127,45 @@ pub fn Village.play(edit self, move: Move) {
   claim if succeeds { @now.week == old @now.week + 1 }
   claim if move is :rest | :help(_) { succeeds }
 
+  // All of the week's help is remembered: the neighbors' for each other, theirs for the player, and
+  // the player's for them.
+  spec earlier = old @now.memory
+  claim if succeeds {
+    every party in old @parties { has_credited(@now.memory, earlier, party) }
+  }
+
+  claim if succeeds and move is :work(job, day, asked) {
+    has_credited(@now.memory, earlier, (old self).sound_out((old self).open_stage(job), day, asked))
+  }
+
+  claim if succeeds and move is :help(neighbor) | :lend(_, neighbor) {
+    neighbor == :newcomer
+      or @now.memory.favors(:newcomer, neighbor) > earlier.favors(:newcomer, neighbor)
+  }
+
   known = @diary.size
+  parties = @make_move(move)
+  @hold_all(parties)
+  @end_week(known)
+}
+
+// Returns the week's parties, with the player's part in them. Fails with an Obstacle.
+fn Village.make_move(edit self, move: Move) -> List<Party> {
+  // Nobody is dropped from the neighbors' parties.
+  claim if succeeds {
+    result.size >= (old @parties).size and every at, party in old @parties {
+      result[at].host == party.host and every shift in party.crew { result[at].crew.has(shift) }
+    }
+  }
+
+  // The player's help is either recorded already, or will be when the party is held.
+  claim if succeeds and move is :help(neighbor) | :lend(_, neighbor) {
+    @now.memory.favors(:newcomer, neighbor) > (old @now.memory).favors(:newcomer, neighbor)
+      or result.any(
+        party => party.host == neighbor and party.crew.any(shift => shift.person == :you)
+      )
+  }
+
   var parties = copy @parties
   match move {
     :work(job, day, asked) => {
@@ -126,8 +174,8 @@ pub fn Village.play(edit self, move: Move) {
       parties.push(party)
     }
     :help(neighbor) => {
-      if edit parties.first_where(party => party.is_open_at(neighbor)) is some(party) {
-        @join(edit party)
+      if parties.find_where(party => party.is_open_at(neighbor)) is some(at) {
+        @join(edit parties[at])
       } else {
         @help_at_home(neighbor)
       }
@@ -141,7 +189,13 @@ pub fn Village.play(edit self, move: Move) {
     :rest => @note(none, :rested)
   }
 
-  @hold_all(parties.sorted_by(party => Int(party.day)))
+  parties
+}
+
+// `known` is how many entries the diary had when the week began.
+fn Village.end_week(edit self, known: Size) {
+  claim identical(@now.memory, old @now.memory)
+
   @spoil_crops()
   @take_back_tools()
   @diary[known..].sort_by_int(entry => if entry.day is some(day) { Int(day) } else { Day.all.size })
@@ -171,6 +225,8 @@ fn Village.renew_yearly_jobs(edit self) {
 }
 
 fn Village.join(edit self, edit party: Party) {
+  claim party.host == old party.host and party.crew.any(shift => shift.person == :you)
+
   @now.roster.assign(party.join(@trades.learned()))
   for household in party.guests() + [party.host] {
     if household != :newcomer { @now.memory.record_company(household, @now.week) }
@@ -222,8 +278,14 @@ fn Village.credit_player(edit self, neighbor: Household, day: Day, task: Task, f
 
 // Hosts look for those who owed them when the week began, which is what the board showed.
 fn Village.hold_all(edit self, parties: [Party]) {
-  absentees = parties.map(party => party.absentees(@now))
-  for at, party in parties {
+  claim every party in parties { has_credited(@now.memory, old @now.memory, party) }
+
+  by_day = parties.sorted_by(party => Int(party.day))
+  absentees = by_day.map(party => party.absentees(@now))
+  for at, party in by_day {
+    invariant @now.memory.keeps_all_help(old @now.memory)
+    invariant every held in by_day[..at] { has_credited(@now.memory, old @now.memory, held) }
+
     @hold(party)
     for absentee in absentees[at] {
       @now.memory.record_absence(party.host, absentee, Absence {
@@ -238,12 +300,20 @@ fn Village.hold_all(edit self, parties: [Party]) {
 
 // Turning up is a favor, whether or not the crew was enough.
 fn Village.hold(edit self, party: Party) {
+  claim has_credited(@now.memory, old @now.memory, party)
+
   edit farm = @farms.get(party.host) else panic("every household has a farm")
   is_built = farm.work(party.stage, party.day, @now.roster, @trades.learned())
   @note(party.day, :work(party, is_built))
 
   task = Task.stage(party.stage)
-  for guest in party.guests() {
+  guests = party.guests()
+  for at, guest in guests {
+    invariant @now.memory.keeps_all_help(old @now.memory)
+    invariant every done in guests[..at] {
+      @now.memory.favors(done, party.host) > (old @now.memory).favors(done, party.host)
+    }
+
     if guest != :newcomer {
       @now.record_help(guest, party.host, Help { favors: 1, week: @now.week, task })
       continue
