@@ -40,7 +40,11 @@ pub fn muster(
   learned: [Skill],
 ) -> Party {
   Invitation { host, stage, day } = invitation
-  guests = if stage.is_solo() { [] } else { asked.filter(guest => guest != host) }
+  var guests = List<Household>()
+  for guest in asked {
+    if not stage.is_solo() and guest != host { _ = guests.push_unique(guest) }
+  }
+
   var party = Party {
     host,
     stage,

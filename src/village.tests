@@ -208,3 +208,13 @@ test "a chore is pleaded up to the day on which the player ends it, and never af
   expect plea < help and village.diary[help].day == :saturday
   expect village.now.chores.get(:brandt)?.trouble != :ditch
 }
+
+test "a household that's asked twice answers once, and is booked once" {
+  var village = Village(5)
+  village.play(:work(:well, :monday, [:dunmore, :dunmore]))
+  expect village.diary.any(entry => {
+    entry.event is :work(party, _)
+      and party.host == :newcomer
+      and party.replies.map(reply => reply.household) == [:dunmore]
+  })
+}
