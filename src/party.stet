@@ -3,7 +3,7 @@ import ./answers { Answer, Refusal, Situation }
 import ./calendar { Day }
 import ./jobs { Stage }
 import ./people { Household, Person, Skill }
-import ./roster { Shift }
+import ./roster { Roster, Shift }
 
 pub data Invitation { host: Household, stage: Stage, day: Day }
 
@@ -32,6 +32,64 @@ pub fn Party.refusal_by(self, household: Household) -> Refusal? {
   if reply.answer is :no(reason) { reason } else { none }
 }
 
+spec fn Party.is_willing(self, household: Household) -> Bool {
+  household == @host
+    or any reply in @replies { reply.household == household and reply.answer is :yes(_) }
+}
+
+// Nobody is in the crew twice, and each is a host or said yes, for this work on this day.
+spec fn Party.has_willing_crew(self) -> Bool {
+  @crew.all_distinct(shift => shift.person) and every shift in @crew {
+    shift.is_at(@host, @stage, @day) and @is_willing(shift.person.household)
+  }
+}
+
+// Whether the two differ only in who has been seated.
+spec fn Party.is_same_call(self, other: Party) -> Bool {
+  @host == other.host
+    and @stage == other.stage
+    and @day == other.day
+    and identical(@replies, other.replies)
+}
+
+// Each household that's asked to a party replies once, with its own answer, and no other does.
+spec fn are_true_replies(
+  replies: [Reply],
+  now: Situation,
+  invitation: Invitation,
+  asked: [Household],
+) -> Bool {
+  replies.all_distinct(reply => reply.household)
+    and every reply in replies {
+      reply.household != invitation.host
+        and asked.has(reply.household)
+        and reply.answer == now.answer(reply.household, invitation.host, invitation.day)
+    }
+    and every guest in asked {
+      invitation.stage.is_solo()
+        or guest == invitation.host
+        or replies.any(reply => reply.household == guest)
+    }
+}
+
+fn ask_around(now: Situation, invitation: Invitation, asked: [Household]) -> List<Reply> {
+  claim are_true_replies(result, now, invitation, asked)
+
+  var replies = List<Reply>()
+  if invitation.stage.is_solo() { return replies }
+  for at, guest in asked {
+    invariant are_true_replies(replies, now, invitation, asked[..at])
+
+    if guest == invitation.host or replies.any(reply => reply.household == guest) { continue }
+    replies.push(Reply {
+      household: guest,
+      answer: now.answer(guest, invitation.host, invitation.day),
+    })
+  }
+
+  replies
+}
+
 // Works out who would come, and books nobody. The hosts have to be free that day.
 pub fn muster(
   now: Situation,
@@ -39,62 +97,79 @@ pub fn muster(
   asked: [Household],
   learned: [Skill],
 ) -> Party {
-  Invitation { host, stage, day } = invitation
-  var guests = List<Household>()
-  for guest in asked {
-    if not stage.is_solo() and guest != host { _ = guests.push_unique(guest) }
-  }
+  claim result.host == invitation.host
+    and result.stage == invitation.stage
+    and result.day == invitation.day
+  claim are_true_replies(result.replies, now, invitation, asked)
+  claim result.has_willing_crew()
 
+  Invitation { host, stage, day } = invitation
   var party = Party {
     host,
     stage,
     day,
-    replies: guests.map(guest => Reply { household: guest, answer: now.answer(guest, host, day) }),
+    replies: ask_around(now, invitation, asked),
     crew: [],
     missing: stage.places(),
   }
 
-  if host != :newcomer {
-    party.seat_household(host)
-    party.seat_the_willing()
-    return party
-  }
+  if host == :newcomer { return party.with_best_crew_for_player(learned) }
+  party.seat_household(host)
+  party.seat_the_willing()
+  party
+}
 
-  // The player may know several trades, and takes the place that leaves the least to ask for.
-  options = Skill.all
-    .filter(role => stage.needs(role) > 0 and Person.you.can_work_as(role, learned))
-    .map(role => {
-      var option = copy party
-      option.seat(:you, role)
-      option.seat_the_willing()
-      option
-    })
+// The player may know several trades, and takes the place that leaves the least to ask for.
+fn Party.with_best_crew_for_player(self, learned: [Skill]) -> Party {
+  proved require @host == :newcomer and @crew.is_empty()
+  claim result.is_same_call(self) and result.has_willing_crew()
+
+  var options = List<Party>()
+  for role in Skill.all {
+    invariant every option in options { option.is_same_call(self) and option.has_willing_crew() }
+
+    if @stage.needs(role) == 0 or not Person.you.can_work_as(role, learned) { continue }
+    var option = copy self
+    option.seat(:you, role)
+    option.seat_the_willing()
+    options.push(option)
+  }
 
   options.min_by(option => (option.missing.size, option.guests().size))
     else panic("every stage has a place for a hand")
 }
 
-// Each household that comes is a favor owed, so this takes those that fill the most trades and then
-// the most places. Among equals it takes the most eager, who are likely to be returning a favor.
 fn Party.seat_the_willing(edit self) {
-  while not @is_full() {
-    offers = @replies.filter_map(reply => {
-      :yes(eagerness) = reply.answer else return none
-      var trial = copy self
-      trial.seat_household(reply.household)
-      if trial.crew.size == @crew.size { return none }
-      (
-        reply.household,
-        (trial.missing.count(role => role != :hand), trial.missing.size, -eagerness),
-      )
-    })
+  claim @is_same_call(old self)
+  claim if (old self).has_willing_crew() { @has_willing_crew() }
 
-    (household, _) = offers.min_by(offer => offer.1) else return
+  while not @is_full() {
+    household = @most_useful_guest() else return
     @seat_household(household)
   }
 }
 
+// Each household that comes is a favor owed, so this takes those that fill the most trades and then
+// the most places. Among equals it takes the most eager, who are likely to be returning a favor.
+fn Party.most_useful_guest(self) -> Household? {
+  claim if result is some(household) { @is_willing(household) }
+
+  offers = @replies.filter_map(reply => {
+    :yes(eagerness) = reply.answer else return none
+    var trial = copy self
+    trial.seat_household(reply.household)
+    if trial.crew.size == @crew.size { return none }
+    (reply.household, (trial.missing.count(role => role != :hand), trial.missing.size, -eagerness))
+  })
+
+  (household, _) = try offers.min_by(offer => offer.1)
+  household
+}
+
 fn Party.seat_household(edit self, household: Household) {
+  claim @is_same_call(old self)
+  claim if (old self).has_willing_crew() and @is_willing(household) { @has_willing_crew() }
+
   for person in household.members() {
     if @crew.any(shift => shift.person == person) { continue }
     role = if @missing.has(person.trade) { person.trade } else { Skill.hand }

@@ -28,6 +28,11 @@ pub fn Roster.is_free(self, person: Person, day: Day) -> Bool {
   not @shifts.any(shift => shift.person == person and shift.day == day)
 }
 
+// Whether none of the household has work on that day.
+pub spec fn Roster.has_none_of(self, household: Household, day: Day) -> Bool {
+  every shift in @shifts { shift.person.household != household or shift.day != day }
+}
+
 // Returns false if that person already has work on that day.
 pub fn Roster.book(edit self, shift: Shift) -> Bool {
   claim result == (old self).is_free(shift.person, shift.day)
