@@ -72,6 +72,9 @@ pub fn Situation.answer(self, guest: Household, host: Household, day: Day) -> An
   claim never panics  // There is always a reason to give.
   spec is_free = @roster.shifts.all(shift => shift.person.household != guest or shift.day != day)
 
+  // Whoever has work that day says so, and gives no other reason.
+  claim (result is :no(:committed(_))) == not is_free
+
   // They come exactly when they're free and the scales tip toward coming.
   claim (result is :yes(_)) == (is_free and @weigh(guest, host, day).total() > 0)
 

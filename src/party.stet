@@ -1,6 +1,7 @@
 // Gathering a crew: who is asked, who says no, and who takes which place.
 import ./answers { Answer, Refusal, Situation }
 import ./calendar { Day }
+import ./chores { Trouble }
 import ./jobs { Stage }
 import ./people { Household, Person, Skill }
 import ./roster { Roster, Shift }
@@ -90,7 +91,22 @@ fn ask_around(now: Situation, invitation: Invitation, asked: [Household]) -> Lis
   replies
 }
 
-// Works out who would come, and books nobody. The hosts have to be free that day.
+// Whether all whom this party would put on the roster are free, and it names none of them twice.
+pub spec fn Party.fits(self, roster: Roster) -> Bool {
+  @crew.all_distinct(shift => shift.person)
+    and @replies.all_distinct(reply => reply.household)
+    and every shift in @crew {
+      shift.day == @day and roster.has_none_of(shift.person.household, @day)
+    }
+    and every reply in @replies {
+      if reply.answer is :no(:chore(_)) {
+        roster.has_none_of(reply.household, @day)
+          and every shift in @crew { shift.person.household != reply.household }
+      }
+    }
+}
+
+// Works out who would come, and books nobody.
 pub fn muster(
   now: Situation,
   invitation: Invitation,
@@ -102,6 +118,7 @@ pub fn muster(
     and result.day == invitation.day
   claim are_true_replies(result.replies, now, invitation, asked)
   claim result.has_willing_crew()
+  claim if now.roster.has_none_of(invitation.host, invitation.day) { result.fits(now.roster) }
 
   Invitation { host, stage, day } = invitation
   var party = Party {
@@ -193,18 +210,54 @@ pub fn Party.place_for_player(self, learned: [Skill]) -> Skill? {
 
 // Adds the player to a neighbor's crew, and returns the shift to book.
 pub fn Party.join(edit self, learned: [Skill]) -> Shift {
+  claim result.person == :you and @crew == old @crew + [result] and @is_same_call(old self)
+
   @seat(:you, @place_for_player(learned) else Skill.hand)
   @crew[@crew.size - 1]
 }
 
 // Puts the crew on the roster. Those who pleaded a chore are held to it, and go nowhere else.
-pub fn Party.book(self, edit now: Situation) {
-  for shift in @crew { now.roster.assign(shift) }
-  for reply in @replies {
-    :no(:chore(trouble)) = reply.answer else continue
-    for person in reply.household.members() {
-      now.roster.assign(Shift { person, day: @day, farm: reply.household, task: :chore(trouble) })
+pub fn Party.book(self, edit roster: Roster) {
+  proved require @fits(roster)
+
+  // It books nobody but the crew and those who replied.
+  claim every shift in roster.shifts {
+    (old roster).shifts.has(shift)
+      or @crew.has(shift)
+      or @replies.any(reply => reply.household == shift.person.household)
+  }
+
+  for at, shift in @crew {
+    invariant roster.shifts == (old roster).shifts + @crew[..at]
+
+    roster.assign(shift)
+  }
+
+  for at, reply in @replies {
+    invariant every shift in roster.shifts {
+      (old roster).shifts.has(shift)
+        or @crew.has(shift)
+        or @replies[..at].any(done => done.household == shift.person.household)
     }
+
+    :no(:chore(trouble)) = reply.answer else continue
+    keep_home(edit roster, reply.household, @day, trouble)
+  }
+}
+
+fn keep_home(edit roster: Roster, household: Household, day: Day, trouble: Trouble) {
+  proved require roster.has_none_of(household, day)
+  claim every shift in roster.shifts {
+    (old roster).shifts.has(shift) or shift.person.household == household
+  }
+
+  members = household.members()
+  for at, person in members {
+    invariant every shift in roster.shifts {
+      (old roster).shifts.has(shift) or members[..at].has(shift.person)
+    }
+
+    roster.assign(Shift { person, day, farm: household, task: :chore(trouble) })
   }
 }
 
@@ -215,11 +268,11 @@ pub fn Party.expects(self, now: Situation, household: Household) -> Bool {
 
 // Those whose absence the host notices, once the day's roster is complete. The player is always
 // asked. Being at another work party is the only excuse.
-pub fn Party.absentees(self, now: Situation) -> List<Household> {
+pub fn Party.absentees(self, now: Situation, roster: Roster) -> List<Household> {
   // Nobody is blamed who owed nothing, or who was at a work party that day.
   claim every absentee in result {
     now.memory.favors(@host, absentee) > now.memory.favors(absentee, @host)
-      and now.roster.shifts.all(shift => {
+      and roster.shifts.all(shift => {
         not (shift.person.household == absentee
           and shift.day == @day
           and shift.task is :stage(stage)
@@ -229,6 +282,6 @@ pub fn Party.absentees(self, now: Situation) -> List<Household> {
 
   Household.all.filter(household => {
     has_declined = household == :newcomer or @refusal_by(household) is not none
-    has_declined and @expects(now, household) and not now.roster.is_at_a_party(household, @day)
+    has_declined and @expects(now, household) and not roster.is_at_a_party(household, @day)
   })
 }

@@ -18,7 +18,7 @@ test "a learned trade saves asking for it" {
 test "two parties on one day can't share a household" {
   var now = quiet_week()
   first = muster(now, Invitation { host: :holt, stage: :lining, day: :monday }, neighbors, [])
-  first.book(edit now)
+  first.book(edit now.roster)
   second = muster(now, at_your_farm(:lining), neighbors, [])
   expect first.is_full() and not second.is_full()
   expect second.guests().all(guest => guest != :holt and not first.guests().has(guest))
@@ -29,7 +29,7 @@ test "a household that pleads a chore stays at it" {
   now.chores[:ashby] = chore_until_thursday(:lambing)
   now.memory.record_help(:newcomer, :ashby, favors(9))
   muster(now, Invitation { host: :brandt, stage: :fell, day: :monday }, neighbors, [])
-    .book(edit now)
+    .book(edit now.roster)
   expect now.answer(:ashby, :newcomer, :monday)
     is :no(:committed(Shift { task: :chore(:lambing), .. }))
 }
@@ -59,7 +59,7 @@ test "a full crew is found whenever the willing could make one" (
     == crew_exists(stage, willing.flat_map(household => household.members()), learned)
   expect party.guests().all(guest => willing.has(guest))
 
-  party.book(edit now)
+  party.book(edit now.roster)
   var farm = Farm.established(:newcomer, stage)
   if stage.job != :field {
     expect farm.work(stage, :monday, now.roster, learned) == party.is_full()

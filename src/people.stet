@@ -62,6 +62,9 @@ pub table Person | title: Str | household: Household | trade: Skill {
 }
 
 pub fn Household.members(self) -> List<Person> {
+  claim result.all_distinct(person => person)
+    and every person in result { person.household == self }
+
   Person.all.filter(person => person.household == self)
 }
 

@@ -17,6 +17,8 @@ data Wish { host: Household, stage: Stage, priority: Int }
 
 // Work that's under way comes before new work, and a crop comes before a building.
 fn wishes(farm: Farm, week: Week, edit rng: Rng) -> List<Wish> {
+  claim every wish in result { wish.host == farm.owner }
+
   var found = List<Wish>()
   for job in Job.all {
     stage = farm.next_stage(job) else continue
@@ -36,15 +38,19 @@ fn wishes(farm: Farm, week: Week, edit rng: Rng) -> List<Wish> {
 // Chooses the week's parties and books their crews. A household goes ahead when it's one short, in
 // the hope that the newcomer will come, but it puts off a party that's shorter than that.
 pub fn announce(edit now: Situation, farms: Map<Household, Farm>, edit rng: Rng) -> List<Party> {
+  claim if (old now).roster.leaves_player_free() { now.roster.leaves_player_free() }
+
   var all = List<Wish>()
-  for owner, farm in farms {
-    if owner != :newcomer and not now.chores.has(owner) {
+  for _, farm in farms {
+    if farm.owner != :newcomer and not now.chores.has(farm.owner) {
       all.append(wishes(farm, now.week, edit rng))
     }
   }
 
   var parties = List<Party>()
   for wish in all.sorted_by(each_wish => -each_wish.priority) {
+    invariant if (old now).roster.leaves_player_free() { now.roster.leaves_player_free() }
+
     if parties.size == parties_a_week(calendar.season_of(now.week)) { break }
     if parties.any(party => party.host == wish.host) { continue }
 
@@ -52,7 +58,11 @@ pub fn announce(edit now: Situation, farms: Map<Household, Farm>, edit rng: Rng)
       else panic("a week has more days than parties")
     party = muster(now, Invitation { host: wish.host, stage: wish.stage, day }, neighbors, [])
     if party.missing.size > 1 { continue }
-    party.book(edit now)
+    prove wish.host != :newcomer
+    prove not neighbors.has(:newcomer)
+    prove every reply in party.replies { reply.household != :newcomer }
+    prove every shift in party.crew { shift.person != :you }
+    party.book(edit now.roster)
     parties.push(party)
   }
 

@@ -33,6 +33,10 @@ pub spec fn Roster.has_none_of(self, household: Household, day: Day) -> Bool {
   every shift in @shifts { shift.person.household != household or shift.day != day }
 }
 
+pub spec fn Roster.leaves_player_free(self) -> Bool {
+  every shift in @shifts { shift.person != :you }
+}
+
 // Returns false if that person already has work on that day.
 pub fn Roster.book(edit self, shift: Shift) -> Bool {
   claim result == (old self).is_free(shift.person, shift.day)
@@ -43,8 +47,11 @@ pub fn Roster.book(edit self, shift: Shift) -> Bool {
   true
 }
 
-// For callers that have already made sure that the person is free.
+// Every caller has to prove that the person is free, so the game never reaches this panic.
 pub fn Roster.assign(edit self, shift: Shift) {
+  proved require @is_free(shift.person, shift.day)
+  claim @shifts == old @shifts + [shift]
+
   if not @book(shift) { panic("only someone who is free that day is given work") }
 }
 

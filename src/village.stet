@@ -43,6 +43,9 @@ pub type Village {
   farms: Map<Household, Farm>,
   rng: Rng,
 }
+  // Between weeks, the roster holds just the neighbors' plans. `play` books the player on a copy.
+  claim @now.roster.leaves_player_free()
+
   // Help is never forgotten.
   claim every method { @now.memory.keeps_all_help((old self).now.memory) }
 
@@ -144,13 +147,16 @@ pub fn Village.play(edit self, move: Move) {
   }
 
   known = @diary.size
-  parties = @make_move(move)
-  @hold_all(parties)
+  var roster = copy @now.roster
+  parties = @make_move(move, edit roster)
+  @hold_all(parties, roster)
   @end_week(known)
 }
 
 // Returns the week's parties, with the player's part in them. Fails with an Obstacle.
-fn Village.make_move(edit self, move: Move) -> List<Party> {
+fn Village.make_move(edit self, move: Move, edit roster: Roster) -> List<Party> {
+  proved require identical(roster, @now.roster)
+
   // Nobody is dropped from the neighbors' parties.
   claim if succeeds {
     result.size >= (old @parties).size and every at, party in old @parties {
@@ -170,17 +176,17 @@ fn Village.make_move(edit self, move: Move) -> List<Party> {
   match move {
     :work(job, day, asked) => {
       party = @sound_out(@open_stage(job), day, asked)
-      party.book(edit @now)
+      party.book(edit roster)
       parties.push(party)
     }
     :help(neighbor) => {
       if parties.find_where(party => party.is_open_at(neighbor)) is some(at) {
-        @join(edit parties[at])
+        @join(edit parties[at], edit roster)
       } else {
-        @help_at_home(neighbor)
+        @help_at_home(neighbor, edit roster)
       }
     }
-    :lend(tool, neighbor) => @lend(tool, neighbor)
+    :lend(tool, neighbor) => @lend(tool, neighbor, edit roster)
     :make(tool) => {
       @check_tool(tool, :unmade)
       @shed[tool] = :at_home
@@ -224,10 +230,11 @@ fn Village.renew_yearly_jobs(edit self) {
   }
 }
 
-fn Village.join(edit self, edit party: Party) {
+fn Village.join(edit self, edit party: Party, edit roster: Roster) {
+  proved require roster.leaves_player_free()
   claim party.host == old party.host and party.crew.any(shift => shift.person == :you)
 
-  @now.roster.assign(party.join(@trades.learned()))
+  roster.assign(party.join(@trades.learned()))
   for household in party.guests() + [party.host] {
     if household != :newcomer { @now.memory.record_company(household, @now.week) }
   }
@@ -236,27 +243,31 @@ fn Village.join(edit self, edit party: Party) {
 // Sees a neighbor's chore through to its end, or does odd jobs if they have none. Help with a
 // chore, like a loan, comes on its last day, so that it's still a true excuse for the week's
 // parties.
-fn Village.help_at_home(edit self, neighbor: Household) {
+fn Village.help_at_home(edit self, neighbor: Household, edit roster: Roster) {
+  proved require roster.leaves_player_free()
+
   (day, task, favors) = if @now.chores.swap_remove(neighbor) is some(chore) {
     (chore.last_day, Task.chore(chore.trouble), favors_when_needed)
   } else {
     (Day.saturday, Task.odd_jobs, 1)
   }
 
-  @now.roster.assign(Shift { person: :you, day, farm: neighbor, task })
+  roster.assign(Shift { person: :you, day, farm: neighbor, task })
   @note(day, :helped(neighbor, task))
   @credit_player(neighbor, day, task, favors)
 }
 
 // The right tool ends a neighbor's chore, but the player has to do without it for a while.
-fn Village.lend(edit self, tool: Tool, neighbor: Household) {
+fn Village.lend(edit self, tool: Tool, neighbor: Household, edit roster: Roster) {
+  proved require roster.leaves_player_free()
+
   @check_tool(tool, :at_home)
   chore = @now.chores.get(neighbor) else fail Obstacle.not_wanted(tool, neighbor)
   if shed.cure_for(chore.trouble) != tool { fail Obstacle.not_wanted(tool, neighbor) }
 
   _ = @now.chores.swap_remove(neighbor)
   @shed[tool] = :lent(neighbor, @now.week + shed.weeks_on_loan)
-  @now.roster.assign(Shift { person: :you, day: chore.last_day, farm: neighbor, task: :loan(tool) })
+  roster.assign(Shift { person: :you, day: chore.last_day, farm: neighbor, task: :loan(tool) })
 
   @note(chore.last_day, :lent(tool, neighbor, chore.trouble))
   @credit_player(neighbor, chore.last_day, :loan(tool), shed.favors_for_a_loan)
@@ -277,16 +288,16 @@ fn Village.credit_player(edit self, neighbor: Household, day: Day, task: Task, f
 }
 
 // Hosts look for those who owed them when the week began, which is what the board showed.
-fn Village.hold_all(edit self, parties: [Party]) {
+fn Village.hold_all(edit self, parties: [Party], roster: Roster) {
   claim every party in parties { has_credited(@now.memory, old @now.memory, party) }
 
   by_day = parties.sorted_by(party => Int(party.day))
-  absentees = by_day.map(party => party.absentees(@now))
+  absentees = by_day.map(party => party.absentees(@now, roster))
   for at, party in by_day {
     invariant @now.memory.keeps_all_help(old @now.memory)
     invariant every held in by_day[..at] { has_credited(@now.memory, old @now.memory, held) }
 
-    @hold(party)
+    @hold(party, roster)
     for absentee in absentees[at] {
       @now.memory.record_absence(party.host, absentee, Absence {
         week: @now.week,
@@ -299,11 +310,11 @@ fn Village.hold_all(edit self, parties: [Party]) {
 }
 
 // Turning up is a favor, whether or not the crew was enough.
-fn Village.hold(edit self, party: Party) {
+fn Village.hold(edit self, party: Party, roster: Roster) {
   claim has_credited(@now.memory, old @now.memory, party)
 
   edit farm = @farms.get(party.host) else panic("every household has a farm")
-  is_built = farm.work(party.stage, party.day, @now.roster, @trades.learned())
+  is_built = farm.work(party.stage, party.day, roster, @trades.learned())
   @note(party.day, :work(party, is_built))
 
   task = Task.stage(party.stage)
