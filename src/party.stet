@@ -280,6 +280,30 @@ pub fn Party.absentees(self, now: Situation, roster: Roster) -> List<Household> 
       })
   }
 
+  // Nor is anyone who wasn't asked, or who was willing.
+  claim every absentee in result {
+    absentee == :newcomer
+      or @replies.any(reply => reply.household == absentee and reply.answer is :no(_))
+  }
+
+  // Nobody who owed a favor and had no such excuse goes unnoticed.
+  claim every debtor: Household {
+    is_unwilling = @replies.any(reply => reply.household == debtor)
+      and @replies.all(reply => reply.household != debtor or reply.answer is :no(_))
+    is_idle = roster.shifts.all(shift => {
+      shift.person.household != debtor
+        or shift.day != @day
+        or not (shift.task is :stage(stage) and not stage.is_solo())
+    })
+
+    if not @stage.is_solo()
+        and (debtor == :newcomer or is_unwilling)
+        and is_idle
+        and now.memory.favors(@host, debtor) > now.memory.favors(debtor, @host) {
+      result.has(debtor)
+    }
+  }
+
   Household.all.filter(household => {
     has_declined = household == :newcomer or @refusal_by(household) is not none
     has_declined and @expects(now, household) and not roster.is_at_a_party(household, @day)
