@@ -12,7 +12,7 @@ pub type Books {
   help: Map<(Household, Household), Help> = Map(),         // by giver and receiver
   absences: Map<(Household, Household), Absence> = Map(),  // by host and absentee
   built: Map<Household, Set<Stage>>,
-  learned: List<Skill> = [],
+  lessons: List<Skill> = [],
 }
 
 // The neighbors' farms as they stand in week 1 are all that the diary doesn't tell.
@@ -91,12 +91,41 @@ fn check_nobody_is_in_two_places(entries: [Entry]) {
   expect Set.of(seen).size == seen.size
 }
 
+fn Books.has_learned(self, trade: Skill) -> Bool { @lessons.count(lesson => lesson == trade) >= 2 }
+
+// A day at a neighbor's party teaches one of the trades at work there, if the player lacks any.
+fn Books.check_lessons(self, entries: [Entry]) {
+  on_offer = Skill.all.filter(trade => {
+    trade != :hand
+      and not @has_learned(trade)
+      and players_deed(entries) is :work(party, _)
+      and party.host != :newcomer
+      and party.crew.any(shift => shift.role == trade)
+  })
+
+  expect entries.count(entry => entry.event is :lesson(_, _)) == min(on_offer.size, 1)
+  for entry in entries {
+    :lesson(trade, is_learned) = entry.event else continue
+    expect on_offer.has(trade) and is_learned == @lessons.has(trade)
+  }
+}
+
+// A tool comes back from whoever borrowed it, at the end of its fourth week away.
+fn check_returns(entries: [Entry], before: Village) {
+  due = before.diary.filter_map(entry => {
+    :lent(tool, borrower, _) = entry.event else return none
+    if entry.week + 3 == before.week() { Event.returned(tool, borrower) } else { none }
+  })
+
+  expect entries.map(entry => copy entry.event).filter(event => event is :returned(_, _)) == due
+}
+
 fn Books.has_full_crew(self, party: Party) -> Bool {
   party.crew.size >= party.stage.places().size and Skill.all.all(trade => {
     trade == :hand
       or party.stage.needs(trade) <= party.crew.count(shift => {
         shift.role == trade
-          and if shift.person == :you { @learned.has(trade) } else { shift.person.trade == trade }
+          and if shift.person == :you { @has_learned(trade) } else { shift.person.trade == trade }
       })
   })
 }
@@ -282,7 +311,7 @@ fn Books.enter(edit self, entry: Entry, entries: [Entry]) {
       expect @is_spoiled(owner, job, week)
       @built[owner].retain(stage => stage.job != job)
     }
-    :lesson(trade, true) => @learned.push(trade)
+    :lesson(trade, _) => @lessons.push(trade)
     else => {}
   }
 }
@@ -296,6 +325,8 @@ pub fn Books.check_week(edit self, before: Village, after: Village) {
   expect entries.filter_map(entry => entry.day.map(day => Int(day))).is_sorted()
   check_announcements(before.parties, parties)
   @check_thanks(entries)
+  @check_lessons(entries)
+  check_returns(entries, before)
   check_nobody_is_in_two_places(entries)
   for entry in entries {
     check_home_help(entry, before)
@@ -313,6 +344,9 @@ pub fn Books.check_week(edit self, before: Village, after: Village) {
     expect after.farm(owner).done == @built[owner]
   }
 
+  expect after.trades.learned() == Skill.all.filter(trade => @has_learned(trade))
+  expect after.is_won()
+    == [Stage.thresh, :limewash, :stack, :thatch].all(last => @built[:newcomer].has(last))
   @check_memory(after)
 }
 

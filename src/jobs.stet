@@ -147,3 +147,13 @@ expect Stage.stumps.comes_before(:sow) and not Stage.stumps.comes_before(:mow)
 test "no job can be done alone" {
   expect each(Job.all).stages().any(stage => not stage.is_solo())
 }
+
+test "each window is open in just the seasons that it names" {
+  window = each(Window.all)
+  season = each(Season.all)
+  expect is_open(window, season) == match window {
+    :always => true
+    :no_frost => season != :winter
+    else => window.phrase.contains(season.name)
+  }
+}

@@ -1,4 +1,4 @@
-import ./answers { favors }
+import ./answers { favors, quiet_week }
 
 // A village in which every neighbor owes the player more than any chore could outweigh.
 pub fn beloved(seed: Int) -> Village {
@@ -217,4 +217,25 @@ test "a household that's asked twice answers once, and is booked once" {
       and party.host == :newcomer
       and party.replies.map(reply => reply.household) == [:dunmore]
   })
+}
+
+test "the game isn't won while any one job is left" {
+  var village = Village(1)
+  left = each(Job.wheat, Job.hay, Job.barn, Job.house)
+  edit farm = village.farms[:newcomer]
+  for stage in Stage.all.filter(each_stage => jobs.farm_jobs.has(each_stage.job)) {
+    if stage != left.stages().last() { expect farm.work(stage, :monday, full_crew(stage), []) }
+  }
+
+  expect not village.is_won()
+  last = left.stages().last() else panic("a job has stages")
+  expect village.farms[:newcomer].work(last, :monday, full_crew(last), [])
+  expect village.is_won()
+}
+
+fn full_crew(stage: Stage) -> Roster {
+  var now = quiet_week()
+  muster(now, Invitation { host: :newcomer, stage, day: :monday }, neighbors, [])
+    .book(edit now.roster)
+  now.roster
 }

@@ -101,6 +101,11 @@ test "any party's entry names its host, its work, and just those who came or ref
       == party.crew.count(shift => shift.person == person)
   }
 
+  for trade in Skill.all.filter(role => role != :hand) {
+    expect came.count("({trade.name})") == party.crew.count(shift => shift.role == trade)
+  }
+
+  expect not came.contains("(hand)")
   brief =
     unwrapped(entry(Entry { week: 5, day: :friday, event: :work(party, party.is_full()) }, true))
   for guest in neighbors.filter(neighbor => neighbor != host) {
