@@ -4,6 +4,7 @@ import ./diary { Event }
 import ./jobs { Job }
 import ./player
 import ./session
+import ./village { indebted_to_the_holts }
 import ./wording { unwrapped }
 
 // A village some way into a game, with a lazy week now and then to stir up some grudges.
@@ -173,4 +174,44 @@ test "the board names the days that give a full crew, and the hosts who'll notic
       entry.event is :noticed(host, absentees) and host == party.host and absentees.has(:newcomer)
     })
   }
+}
+
+test "the list of neighbors shows the favors and the absences that each remembers" (
+  seed: u16,
+  weeks: WeeksPlayed,
+) {
+  set_time_limit(120s)
+  village = played(seed, weeks)
+  memory = village.now.memory
+  accounts = unwrapped(shown(village, "neighbors")).split_text(" Goodwill ").map(part => copy part)
+  expect accounts.size == 1 + neighbors.size
+  for at, neighbor in neighbors {
+    (account, _) = accounts[at + 1].cut('.')
+    balance = memory.favors(:newcomer, neighbor) - memory.favors(neighbor, :newcomer)
+    expect account.starts_with("{village.now.weigh(neighbor, :newcomer, none).total()}:")
+    expect account.contains("they owe you {balance}") == (balance > 0)
+    expect account.contains("you owe them {-balance}") == (balance < 0)
+    if memory.grudge(neighbor, :newcomer, village.week()) is some(absence) {
+      expect account.contains("missed you in week {absence.week} ")
+    } else {
+      expect not account.contains("missed you")
+    }
+  }
+}
+
+test "the board shows each chore on the days for which it may be pleaded" (seed: u16) {
+  village = Village(seed)
+  for household, chore in village.now.chores {
+    days = Day.all.filter(day => village.now.trouble_on(household, day) is not none)
+    expect unwrapped(shown(village, "week")).contains(
+      "{days[0].short}-{days[days.size - 1].short} The {household.surname}s: {chore.trouble.noun}."
+    )
+  }
+}
+
+test "the epilogue gives each side its own favors" {
+  text = unwrapped(epilogue(indebted_to_the_holts()))
+  expect text.contains("Holt 3 times 1 favor you owe them 2")
+  expect text.contains("Ashby 0 times 2 favors they owe you 2")
+  expect text.contains("You still owe the Holts.")
 }

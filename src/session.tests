@@ -178,3 +178,31 @@ test "after a week of helping, nobody thinks less of the player than after a wee
     }
   }
 }
+
+test "a command with a word too many, or a word cut too short, doesn't take the week" {
+  start = Village(5)
+  line = each(
+    "rest",
+    "home",
+    "home field",
+    "home ladder",
+    "help holt",
+    "lend spade brandt",
+    "call well mon",
+  )
+  var village = copy start
+  for extra in ["7", "all", "holt mon tue", "barn well", "saw spade", "please"] {
+    _ = respond(edit village, "{line} {extra}")
+  }
+
+  words = line.words().map(word => copy word)
+  for at, word in words {
+    var short = copy words
+    short[at] = word.first_bytes(2)
+    _ = respond(edit village, short.join(" "))
+  }
+
+  expect village.week() == 1
+  _ = respond(edit village, line)
+  expect village.week() == 2
+}

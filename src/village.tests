@@ -7,6 +7,16 @@ pub fn beloved(seed: Int) -> Village {
   village
 }
 
+// In week 2, with favors running both ways.
+pub fn indebted_to_the_holts() -> Village {
+  var village = Village(1)
+  village.play(:rest)
+  village.now.record_help(:holt, :newcomer, favors(3))
+  village.now.record_help(:newcomer, :holt, favors(1))
+  village.now.record_help(:newcomer, :ashby, favors(2))
+  village
+}
+
 fn Village.rest_until(edit self, week: Week) {
   while @week() < week { @play(:rest) }
 }
