@@ -125,6 +125,34 @@ test "three years of taking and never giving can still be made good" {
   }
 }
 
+test "a player who owes every household, and has built nothing, can still finish" (seed: u16) {
+  set_time_limit(120s)
+  var village = Village(seed), books = Books.new(village)
+
+  // No one household can dig a well, but each that turns up is owed for it all the same.
+  for _ in 0..60 {
+    calls = people.neighbors.flat_map(neighbor => {
+      Day.all
+        .filter(day => village.now.answer(neighbor, :newcomer, day) is :yes(_))
+        .map(day => "call well {day.name} {neighbor.name}")
+    })
+
+    is_frosty = village.season() == :winter
+    audited_turn(
+      edit village,
+      edit books,
+      if is_frosty or calls.is_empty() { "rest" } else { calls[0] },
+    )
+  }
+
+  expect village.farm(:newcomer).done.is_empty()
+  expect people.neighbors.all(neighbor => village.now.memory.owes(:newcomer, neighbor) > 0)
+  while not village.is_won() {
+    expect village.week() < 160
+    audited_turn(edit village, edit books, player.next_line(village))
+  }
+}
+
 test "looking around and talking nonsense change nothing" (seed: u16, nonsense: Text) {
   var village = Village(seed)
   for _ in 0..8 { _ = respond(edit village, player.next_line(village)) }
