@@ -80,14 +80,28 @@ test "sown wheat stands until autumn ends" {
   expect village.farm(:newcomer).next_stage(:wheat) == :sow
 }
 
+// For each day's work in that year, whether it finished its stage.
+fn Village.outcomes_in(self, year: Int) -> List<Bool> {
+  @diary.filter_map(entry => {
+    :work(_, is_built) = entry.event else return none
+    if calendar.year_of(entry.week) == year { is_built } else { none }
+  })
+}
+
 test "the neighbors go on building, year after year" (seed: u16) {
   var village = Village(seed)
   village.rest_until(101)
-  for year in 1..=5 {
-    expect village.diary.count(entry => {
-      calendar.year_of(entry.week) == year and entry.event is :work(_, true)
-    }) >= 15
-  }
+  years = [1, 2, 3, 4, 5].map(year => village.outcomes_in(year))
+  expect years.all(outcomes => outcomes.size >= 40 and outcomes.count(is_built => is_built) >= 5)
+  expect years.sum(outcomes => outcomes.count(is_built => is_built)) >= 100
+}
+
+// Many parties go ahead one place short, and an idle player never fills that place.
+test "a village recovers from a lean year" {
+  var village = Village(each(528, 2636, 58952))
+  village.rest_until(121)
+  expect village.outcomes_in(5).count(is_built => is_built) < 15
+  expect village.outcomes_in(6).count(is_built => is_built) >= 15
 }
 
 // Rests until some neighbor's party is as described, and returns it.
