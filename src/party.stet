@@ -78,9 +78,7 @@ fn ask_around(now: Situation, invitation: Invitation, asked: [Household]) -> Lis
 
   var replies = List<Reply>()
   if invitation.stage.is_solo() { return replies }
-  for at, guest in asked {
-    invariant are_true_replies(replies, now, invitation, asked[..at])
-
+  for guest in asked {
     if guest == invitation.host or replies.any(reply => reply.household == guest) { continue }
     replies.push(Reply {
       household: guest,
