@@ -218,6 +218,9 @@ pub fn Party.join(edit self, learned: [Skill]) -> Shift {
 pub fn Party.book(self, edit roster: Roster) {
   proved require @fits(roster)
 
+  // The whole crew is booked, and no earlier booking is lost.
+  claim ((old roster).shifts + @crew).is_prefix_of(roster.shifts)
+
   // It books nobody but the crew and those who replied.
   claim every shift in roster.shifts {
     (old roster).shifts.has(shift)
@@ -245,6 +248,7 @@ pub fn Party.book(self, edit roster: Roster) {
 
 fn keep_home(edit roster: Roster, household: Household, day: Day, trouble: Trouble) {
   proved require roster.has_none_of(household, day)
+  claim (old roster).shifts.is_prefix_of(roster.shifts)
   claim every shift in roster.shifts {
     (old roster).shifts.has(shift) or shift.person.household == household
   }
