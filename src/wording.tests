@@ -70,13 +70,14 @@ test "any party's entry names its host, its work, and just those who came or ref
   host: Household,
   stage: Stage,
   unwilling: Set<Household>,
+  learned: List<Skill>,
 ) {
   var now = quiet_week()
   for household in unwilling {
     now.memory.record_help(household, host, favors(9 + Int(household)))
   }
 
-  party = muster(now, Invitation { host, stage, day: :friday }, neighbors, [])
+  party = muster(now, Invitation { host, stage, day: :friday }, neighbors, learned)
   text = told(:work(party, party.is_full()))
   who = if host == :newcomer { "You" } else { "The {host.surname}s" }
   if stage.is_solo() {
@@ -115,4 +116,9 @@ test "any party's entry names its host, its work, and just those who came or ref
       "The {guest.surname}s said no: {refusal(guest, :unreturned(favors(9 + Int(guest)), 0))}"
     ) == unwilling.has(guest)
   }
+}
+
+test "the player is listed under the trade whose place they took" {
+  shift = Shift { person: :you, day: :monday, farm: :holt, task: :stage(:shaft), role: :mason }
+  expect attendance([shift]) == "you (mason)"
 }
