@@ -67,3 +67,13 @@ test "a refusal cites the week and the work that really happened" with scenarios
     )
   })
 }
+
+test "a chore that the player has ended isn't on the next week's board" with scenarios {
+  with_game(() => {
+    move = each("lend saw ashby", "help ashby")
+    (before, some(after)) =
+      transcript("{move}\n", seed: 191).cut_text("== Week 2") else panic("the move takes the week")
+    expect before.contains("The Ashbys: a broken fence.")
+    expect not after.contains("The Ashbys: a broken fence.")
+  })
+}
