@@ -203,13 +203,15 @@ fn day_chore_ended(household: Household, entries: [Entry]) -> Day? {
   entry.day
 }
 
-// Help at a neighbor's home is for the chore that they really had, and comes on its last day.
-fn check_home_help(entry: Entry, before: Village) {
+// Help at a neighbor's home is for the chore that they really had, comes on its last day, and
+// leaves them rid of it.
+fn check_home_help(entry: Entry, before: Village, after: Village) {
   match entry.event {
     :helped(neighbor, :chore(trouble)) | :lent(_, neighbor, trouble) => {
       expect before.now.chores.get(neighbor) is some(chore)
         and chore.trouble == trouble
         and entry.day == chore.last_day
+      expect after.now.chores.get(neighbor)?.trouble != trouble
     }
     :helped(neighbor, task) => {
       expect task == :odd_jobs and not before.now.chores.has(neighbor)
@@ -329,7 +331,7 @@ pub fn Books.check_week(edit self, before: Village, after: Village) {
   check_returns(entries, before)
   check_nobody_is_in_two_places(entries)
   for entry in entries {
-    check_home_help(entry, before)
+    check_home_help(entry, before, after)
     :work(party, is_built) = entry.event else continue
     expect is_built == @has_full_crew(party)
     check_attendance(party, entry.day)
