@@ -31,7 +31,7 @@
 **Favors**
 - A household that turns up earns 1, however many it sends, and even if the crew falls short.
 - The player earns 1 as a spare hand or for odd jobs, 2 for completing a crew or ending a chore, and 3 for a loan.
-- A tool is lent only for a chore that needs it, and is away for four weeks. Help or a loan ends a chore on its last day of that week.
+- A tool is lent only for a chore that needs it, and is away for four weeks. Help or a loan ends a chore on its last day of that week, and the household doesn't get the same chore in the next.
 
 **Crews**
 - A person fills one place, and anyone can be a hand. A crew takes the willing households that fill the most trades, then the most places, then the most eager.

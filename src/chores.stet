@@ -31,14 +31,16 @@ pub type Chores = Map<Household, Chore>
 // The village has at most this many chores at a time.
 const most_chores = 3
 
-// Drops the chores that have run their course, and brings this week's new ones.
-pub fn turn_over(edit chores: Chores, week: Week, edit rng: Rng) {
+// Drops the chores that have run their course, and brings this week's new ones. Those that the
+// player `ended` last week don't come straight back.
+pub fn turn_over(edit chores: Chores, ended: [(Household, Trouble)], week: Week, edit rng: Rng) {
   chores.retain((_, chore) => chore.last_week >= week)
   for _ in chores.size..most_chores {
     if rng.below(3) == 0 { continue }
     household = rng.choice(neighbors.filter(neighbor => not chores.has(neighbor)))
       else panic("there are more households than chores")
-    chores[household] = draw_chore(chores, week, edit rng)
+    chore = draw_chore(chores, week, edit rng)
+    if not ended.has((household, chore.trouble)) { chores[household] = chore }
   }
 }
 
@@ -70,7 +72,7 @@ fn draw_chore(current: Chores, week: Week, edit rng: Rng) -> Chore {
 test "chores keep to their season, and never fall to the player" (seed: u32) {
   var chores: Chores = Map(), rng = random.new(seed)
   for week in 1..=40 {
-    turn_over(edit chores, week, edit rng)
+    turn_over(edit chores, [], week, edit rng)
     expect chores.size <= 3 and not chores.has(:newcomer)
     for _, chore in chores {
       expect chore.trouble.season is none or chore.trouble.season == calendar.season_of(week)

@@ -25,6 +25,15 @@ pub data Entry { week: Week, day: Day?, event: Event }
 // A part of the diary to read. `about` is the player's dealings with one neighbor.
 pub type Page = latest | week(Int) | about(Household) | all
 
+// The chore that this puts an end to, and whose it was.
+pub fn Event.ended_chore(self) -> (Household, Trouble)? {
+  if self is :helped(neighbor, :chore(trouble)) | :lent(_, neighbor, trouble) {
+    (neighbor, trouble)
+  } else {
+    none
+  }
+}
+
 pub fn Event.involves(self, household: Household) -> Bool {
   match self {
     :work(party, _) => party.host == household

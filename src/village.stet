@@ -2,7 +2,7 @@
 import random { Rng }
 import ./answers { Situation }
 import ./calendar { Day, Season, Week }
-import ./chores
+import ./chores { Trouble }
 import ./diary { Entry, Event }
 import ./farm { Farm }
 import ./jobs { Job, Stage }
@@ -67,7 +67,7 @@ pub fn Village.new(seed: Int) -> Village {
   }
 
   var village = Village { now, farms, rng }
-  village.begin_week()
+  village.begin_week([])
   village
 }
 
@@ -206,16 +206,16 @@ fn Village.end_week(edit self, known: Size) {
   @take_back_tools()
   @diary[known..].sort_by_int(entry => if entry.day is some(day) { Int(day) } else { Day.all.size })
   @now.week += 1
-  @begin_week()
+  @begin_week(@diary[known..].filter_map(entry => entry.event.ended_chore()))
 }
 
 fn Village.note(edit self, day: Day?, take event: Event) {
   @diary.push(Entry { week: @now.week, day, event })
 }
 
-fn Village.begin_week(edit self) {
+fn Village.begin_week(edit self, ended_chores: [(Household, Trouble)]) {
   @now.roster = Roster.new()
-  chores.turn_over(edit @now.chores, @now.week, edit @rng)
+  chores.turn_over(edit @now.chores, ended_chores, @now.week, edit @rng)
   if calendar.is_new_year(@now.week) { @renew_yearly_jobs() }
   @parties = plans.announce(edit @now, @farms, edit @rng)
 }

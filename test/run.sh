@@ -6,14 +6,16 @@ tr ',' '\n' > moves <<END
 home field,call field,call field,call wheat,call well,help corrigan
 lend spade brandt,call hay,lend saw fairley,call hay,help dunmore,help eklund
 call wheat,call wheat,home barn,call barn,lend saw ashby,help brandt
-help garner,help eklund,call well,home well,call barn,home house
-call house,home ladder,lend saw garner,lend spade eklund,call house,help holt
-help brandt,call barn,lend ladder corrigan,lend saw fairley,help dunmore,call barn
-help brandt,lend saw brandt,help eklund,help holt,call house,home house
+help garner,call well,home well,home house,help corrigan,help dunmore
+call barn,help garner,call house,home ladder,lend ladder eklund,call house
+help brandt,call barn,help corrigan,help eklund,lend saw dunmore,lend spade garner
+help eklund,lend ladder garner,help brandt,help dunmore,help fairley,lend ladder dunmore
+lend saw brandt,help ashby,help eklund,help holt,call barn,lend saw holt
+call house,home house
 END
 
 "$PROGRAM" --seed 1 < moves > first
-grep -q 'Your farm is finished. It took 42 weeks' first
+grep -q 'Your farm is finished. It took 50 weeks' first
 
 # The same seed and commands give the same game.
 "$PROGRAM" --seed 1 < moves > second
