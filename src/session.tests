@@ -26,6 +26,14 @@ test "the board warns of a crop that's about to spoil" {
     .contains("The hay spoils unless it's done this summer!")
 }
 
+test "the board warns that hay mown in summer's last week would spoil" {
+  var village = Village(1)
+  for _ in 0..9 { _ = respond(edit village, "rest") }
+  board_text = wording.unwrapped(respond(edit village, "week").text)
+  expect respond(edit village, "call hay").text.contains("Your hay was left too long")
+  expect board_text.contains("It's too late to stack it, so the hay would spoil!")
+}
+
 test "a strange word can't send codes to the terminal" {
   var village = Village(1)
   expect not respond(edit village, "call \u{1b}[2J").text.contains("\u{1b}")
