@@ -4,7 +4,7 @@ import ./diary { Event }
 import ./jobs { Job }
 import ./player
 import ./session
-import ./village { indebted_to_the_holts }
+import ./village { beloved, indebted_to_the_holts }
 import ./wording { unwrapped }
 
 // A village some way into a game, with a lazy week now and then to stir up some grudges.
@@ -173,6 +173,27 @@ test "the board names the days that give a full crew, and the hosts who'll notic
     expect line.contains("they'll look for you") == after_resting.any(entry => {
       entry.event is :noticed(host, absentees) and host == party.host and absentees.has(:newcomer)
     })
+  }
+}
+
+test "in a season's last week, the board warns of just the crops that could spoil" {
+  crop = each(Job.hay, Job.wheat)
+  weeks_between_calls = each(1..=12)
+  var village = beloved(1)
+  for line in ["home field", "call field", "call field"] { _ = session.respond(edit village, line) }
+
+  call = "call {crop.name}"
+  while village.week() <= 40 and not village.farm(:newcomer).has_finished(crop) {
+    could_spoil = ["rest", call].any(line => {
+      entries_after(village, line).any(entry => entry.event == :spoiled(:newcomer, crop))
+    })
+
+    week = village.week()
+    is_warned = board_line(village, "{crop.name} ").contains("spoil")
+    expect if week % 5 == 0 { is_warned == could_spoil } else { not could_spoil }
+
+    if week % weeks_between_calls == 0 { _ = session.respond(edit village, call) }
+    if village.week() == week { village.play(:rest) }
   }
 }
 
