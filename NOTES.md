@@ -20,7 +20,7 @@
 - A year has four seasons of five weeks, and a week has six working days.
 - Households answer at the start of the week. The neighbors ask first, so the player's party gets whoever is left.
 - A household goes to one place in a day. If it pleads a chore, it stays home that day.
-- A half-done crop spoils, and starts over, when the last season for its next stage ends. The player only has to bring each crop in once. Each spring, the neighbors begin again on the crops and the upkeep that they had finished.
+- A half-done crop spoils, and starts over, when the last season for its next stage ends. The board warns of that, even for hay that would be mown too late to stack, but it doesn't stop the player. The player only has to bring each crop in once. Each spring, the neighbors begin again on the crops and the upkeep that they had finished.
 
 **Goodwill**
 - It's the sum of trust (1, or 2 if generous, and 1 more between old neighbors), favors owed less favors due, kinship (2 for the host's kin, or else 1 if their own kin owe the host), and 1 for six weeks after working at a neighbor's party beside the player.

@@ -91,6 +91,10 @@ fn prospect(village: Village, job: Job) -> Text {
 
 fn warning(village: Village, job: Job) -> Text {
   farm = village.farm(:newcomer)
+  if farm.next_stage(job) is some(stage) and stage.is_too_late_in(village.week()) {
+    return " It's too late to stack it, so the hay would spoil!"
+  }
+
   if not farm.spoils_after(job, village.season()) { return "" }
   " The {job.noun} spoils unless it's done this {village.season().name}!"
 }

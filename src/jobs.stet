@@ -1,5 +1,5 @@
 // The big jobs, their stages, and the crew that each stage needs.
-import ./calendar { Season }
+import ./calendar { Season, Week }
 import ./people { Skill }
 
 // A building stays for good. Upkeep comes around every year, and so does a crop, which also spoils
@@ -135,6 +135,11 @@ pub fn Stage.helping_hands(self) -> Int { @places().size - 1 }
 
 pub fn Stage.comes_before(self, later: Stage) -> Bool {
   (@job == later.job and Int(self) < Int(later)) or later.job.after == @job
+}
+
+// Hay that's mown in summer's last week spoils before anyone can stack it.
+pub fn Stage.is_too_late_in(self, week: Week) -> Bool {
+  self == :mow and calendar.season_of(week) == :summer and calendar.weeks_left_in_season(week) == 1
 }
 
 pub fn Job.stages(self) -> List<Stage> { Stage.all.filter(stage => stage.job == self) }

@@ -26,7 +26,7 @@ fn wishes(farm: Farm, week: Week, edit rng: Rng) -> List<Wish> {
       continue
     }
 
-    if stage == :mow and calendar.weeks_left_in_season(week) == 1 { continue }  // It would spoil.
+    if stage.is_too_late_in(week) { continue }
 
     priority = rng.below(10) + 7 * Int(farm.is_under_way(job)) + 4 * Int(job.kind == :crop)
     found.push(Wish { host: farm.owner, stage, priority })
