@@ -77,3 +77,12 @@ test "a chore that the player has ended isn't on the next week's board" with sce
     expect not after.contains("The Ashbys: a broken fence.")
   })
 }
+
+test "an absence isn't shown under a party that the player was at" with scenarios {
+  with_game(() => {
+    text = transcript("call well\ncall well\ndiary fairley\n", seed: 172)
+    (_, some(page)) = text.cut_text("Week 2, spring of year 1") else panic("no page")
+    expect page.contains("Mon You called a party to line the well.")
+    expect page.contains("Thu The Fairleys noticed that you stayed away")
+  })
+}
