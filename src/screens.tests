@@ -78,6 +78,36 @@ test "a household's page has just the player's dealings with it" (seed: u16) {
   }
 }
 
+// The day in the margin that the end of this text falls under, or "" if its week has none yet.
+fn latest_day(text: Str) -> Text {
+  line = text.lines().last_where(each_line => not each_line.starts_with("     ")) else return ""
+  if line.starts_with("Week ") { "" } else { line.trim().first_bytes(3) }
+}
+
+// A reader takes a line with no day beside it to belong to the day above.
+fn check_days(page: Str, entries: [Entry]) {
+  var read_so_far = "", rest = page
+  for entry in entries {
+    written = wording.entry(entry, false)
+    (skipped, some(after)) = rest.cut_text(written) else panic("the page lacks an entry")
+    read_so_far += "{skipped}{written}"
+    rest = after
+    if entry.day is some(day) { expect latest_day(read_so_far) == day.short }
+  }
+}
+
+test "on every page, each entry stands under the day on which it happened" (seed: u16) {
+  set_time_limit(120s)
+  village = played(seed, 22)
+  check_days(shown(village, "diary all"), village.diary)
+  for neighbor in neighbors {
+    check_days(
+      shown(village, "diary {neighbor.name}"),
+      village.diary.filter(entry => is_dealing(entry.event, neighbor)),
+    )
+  }
+}
+
 type WeeksPlayed = Int where 0 <= it <= 24
 
 // The diary's entries for the week, if the player types this line.
