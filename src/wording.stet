@@ -127,7 +127,8 @@ fn sentence(event: Event, is_brief: Bool) -> Text {
 
 // A brief entry names households and not people, and leaves out who refused.
 pub fn entry(written: Entry, is_brief: Bool) -> Text {
-  is_sequel = written.event is :remembered(_, _, _) | :lesson(_, _) | :noticed(_, _)
+  // No page shows these without the player's deed just above them, which has the day.
+  is_sequel = written.event is :remembered(_, _, _) | :lesson(_, _)
   day = if is_sequel { "" } else { written.day?.short else "" }
   var text = paragraph("  {day.pad_end(5)}", sentence(written.event, is_brief))
   if not is_brief and written.event is :work(party, _) {

@@ -49,8 +49,8 @@ fn told(event: Event) -> Text {
 }
 
 test told {
-  :noticed(:holt, [:newcomer, :ashby]) => "The Holts noticed that you and the Ashbys stayed away, with a favor still owing."
-  :noticed(:newcomer, [:holt])         => "You noticed that the Holts stayed away, with a favor still owing."
+  :noticed(:holt, [:newcomer, :ashby]) => "Fri The Holts noticed that you and the Ashbys stayed away, with a favor still owing."
+  :noticed(:newcomer, [:holt])         => "Fri You noticed that the Holts stayed away, with a favor still owing."
   :remembered(:holt, 2, 3)             => "The Holts count that as 2 favors, so they owe you 3."
   :remembered(:holt, 1, -2)            => "The Holts count that as 1 favor, so you owe them 2."
   :remembered(:holt, 3, 0)             => "The Holts count that as 3 favors, so you're square."
