@@ -35,5 +35,5 @@
 
 **Crews**
 - A person fills one place, and anyone can be a hand. A crew takes the willing households that fill the most trades, then the most places, then the most eager.
-- Two days at neighbors' parties beside a trade teach it to the player.
+- A day at a neighbor's party is a lesson in one trade: of those at work there that the player lacks, the one that the stage needs most of. Two lessons teach it.
 - The neighbors work on one job a week in winter, two in spring and three otherwise, at most. They go ahead one place short, and put off a party that's any shorter.

@@ -149,6 +149,18 @@ test "two days beside the mowers teach mowing" {
   expect village.trades.learned() == [:mower]
 }
 
+test "a day teaches one trade: of those not yet learned, the one that the stage needs most" {
+  party =
+    muster(quiet_week(), Invitation { host: :holt, stage: :thatch, day: :monday }, neighbors, [])
+  var known = Trades.new(), taught = List<people.Skill>()
+  while known.lesson_at(party) is some(trade) {
+    _ = known.study(trade)
+    taught.push(trade)
+  }
+
+  expect taught == [:thatcher, :thatcher, :carpenter, :carpenter]
+}
+
 test "helping with a chore ends it and earns two favors, and odd jobs earn one" {
   var village = Village(1)
   busy = village.now.chores.keys()[0]
