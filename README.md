@@ -47,10 +47,10 @@ Apart from a household's answer and a booking, the game isn't proved never to st
 
 ## What's only tested
 - That the diary is true. Generated games are audited week by week, against books kept from the diary. The books cover every farm's stages, who turned up, the move that was typed, lessons and loans, and the week and work of each favor and absence that a household remembers. They also check that nobody pleads a chore after you've ended it.
-- That you're shown the truth: the words of each kind of entry and refusal, each page of the diary, the board, the list of neighbors, and that `ask` foretells what a call brings.
+- That you're shown the truth: the words of each kind of entry and refusal, each page of the diary, the board, the list of neighbors, the `farm` screen, and that `ask` foretells what a call brings.
 - That a full crew is found whenever the willing could make one.
 - That the farm can be finished after a bad start, even one that leaves you owing every household.
 - That a command with a word too many, or a word cut too short, isn't taken for a move.
 - When memories fade, crops spoil and tools come back.
 
-Nothing checks what the `farm` screen says or draws, apart from its size.
+Nothing checks the picture on the `farm` screen, apart from its size.

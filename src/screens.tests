@@ -260,6 +260,43 @@ test "the board shows each chore on the days for which it may be pleaded" (seed:
   }
 }
 
+test "the farm screen lists just the stages that are left, and the tools that are away" (
+  seed: u16,
+  weeks: WeeksPlayed,
+) {
+  set_time_limit(120s)
+  village = played(seed, weeks)
+  screen = unwrapped(shown(village, "farm"))
+  for job in jobs.farm_jobs {
+    left = job.stages().filter(stage => not village.farm(:newcomer).done.has(stage))
+    expect screen.contains("{job.name} Finished.") == left.is_empty()
+    expect job.stages().filter(stage => screen.contains("{capitalized(stage.task)}:")) == left
+  }
+
+  loans = village.diary.filter_map(entry => {
+    :lent(tool, borrower, _) = entry.event else return none
+    if entry.week + 4 <= village.week() { return none }
+    "{tool.name} (with the {borrower.surname}s until week {entry.week + 4})"
+  })
+
+  expect screen.count("(with ") == loans.size and loans.all(loan => screen.contains(loan))
+}
+
+test "the farm screen gives each stage's crew, tool and season, and the player's trades" {
+  screen = unwrapped(shown(Village(1), "farm"))
+  expect screen.contains("Stack the hay: 1 thatcher, 2 teamsters and 5 hands, in summer.")
+  expect screen.contains("Dig the cellar: you and a spade, when there's no frost.")
+  expect screen.contains("Tools: saw; spade; ladder (not made yet); handcart (not made yet).")
+  expect screen.contains("Trades: none yet.")
+
+  var village = Village(3)
+  for line in ["help brandt", "help eklund", "help holt"] {
+    _ = session.respond(edit village, line)
+  }
+
+  expect shown(village, "farm").ends_with("Trades: mason (half learned); thatcher.\n")
+}
+
 test "the epilogue gives each side its own favors" {
   text = unwrapped(epilogue(indebted_to_the_holts()))
   expect text.contains("Holt 3 times 1 favor you owe them 2")
