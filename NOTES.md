@@ -3,7 +3,7 @@
 ## Open questions about the spec
 - Is a week one choice, or several? "Works at home, lends tools, helps a neighbor **or** calls a work party" is read as one choice a week. Days still matter, since each party and chore has its own.
 - How does the game end? The spec doesn't say. It ends when the farm is finished, and has no deadline and no way to lose.
-- Must a refusal still be true on the day of the party? It's read as true at the start of the week, when it's given. So Friday's entry can quote "You've yet to do a thing for us" to a neighbor who helped that household earlier in the same week.
+- Must a refusal still be true on the day of the party? It's read as true at the start of the week, when it's given. So Friday's entry can quote "You've yet to do a thing for us" to a neighbor who helped that household earlier in the same week. That's about 1 refusal in 100, or one or two a game, and never one given to the player. The alternative is for the neighbors to answer in the order of the days, counting the help that they've been promised, which would change what each seed plays.
 - Should a game be saved? The spec names no files, so it isn't. The same seed and commands replay the same game.
 
 ## Rules that must always hold

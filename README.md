@@ -35,22 +35,22 @@ The numbers are those of the rules in NOTES.md.
 | Rule | Proved | Where the proof stops |
 |-|-|-|
 | 1 | A week's roster never has anyone in two places on one day, and no week ever tries to book someone twice. Booking a party puts its whole crew on the roster, and a household that's on it never says yes to another party that day. | That every party and visit in the diary was booked is only tested. |
-| 2 | A day's work finishes a stage exactly when it's the next one and the roster has its whole crew there, each able to do their part. No farm has a later stage without the earlier ones, and you can't do a party's stage alone. A crew is gathered only from its hosts and those who said yes. | That each day's work is given the right farm, roster and learned trades is only tested. |
+| 2 | A day's work finishes a stage exactly when it's the next one and the roster has its whole crew there, each able to do their part. No farm has a later stage without the earlier ones, and you can't do a party's stage alone. A crew is gathered only from its hosts and those who said yes. | That each day's work is given the right farm, roster and learned trades is only tested. So is that a stage waits for its season. |
 | 3 | Each household that's asked to a party replies once. Every refusal has a reason, which is true of that household: work that it's booked for that day, its chore on that day, favors that the host hasn't returned, or an absence that it holds against the host. | "True" means by the household's memory and chores when it's asked. That those match what happened is only tested. |
 | 4 | No line that you type lowers anyone's count of favors. After each week, every household that worked at another's party has gained a favor there, and so have you wherever you helped or lent. Recording help adds just that many favors, adds at least as much to the receiver's goodwill, and lowers nobody's goodwill toward the giver. | How many favors a deed earns is only tested. So is that a whole week of helping never leaves you worse liked than a week of rest. |
 | 5 | A party's absentees are exactly those who said no (or you, who are always asked), owed the host a favor, and are at no work party on that day's roster. | Nothing about the diary's entries or its words is proved. |
-| 6 | A household that's free and owes six favors always comes, and resting and helping are never turned down. | That the farm can then be finished is only tested. |
+| 6 | A household that's free and owes six favors always says yes, and resting and helping are never turned down. | That a crew is then made of the willing, and that the farm can be finished, are only tested. |
 | 7 | A line that isn't understood, or that only looks around, changes nothing. Nor does any other line, unless it takes exactly one week and the reply starts with the diary's heading. | Which command a line stands for is only tested. |
 
 ## What's checked as it runs
 Apart from a household's answer and a booking, the game isn't proved never to stop on a bug. It stops, and doesn't carry on wrongly, if a household has no farm or is credited with helping itself, if a building would start over, if there's nothing to choose from for a chore, a day or a crew, or if a number or an index is out of range.
 
 ## What's only tested
-- That the diary is true. Generated games are audited week by week, against books kept from the diary. The books cover every farm's stages, who turned up, the move that was typed, lessons and loans, and the week and work of each favor and absence that a household remembers. They also check that nobody pleads a chore after you've ended it.
+- That the diary is true. Generated games are audited week by week, against books kept from the diary. The books cover every farm's stages, who turned up, the move that was typed, lessons and loans, and the week and work of each favor and absence that a household remembers. They also check that nobody pleads a chore after you've ended it, or has it again the next week.
 - That you're shown the truth: the words of each kind of entry and refusal, each page of the diary, the board, the list of neighbors, the `farm` screen, and that `ask` foretells what a call brings.
 - That a full crew is found whenever the willing could make one.
 - That the farm can be finished after a bad start, even one that leaves you owing every household.
 - That a command with a word too many, or a word cut too short, isn't taken for a move.
-- When memories fade, crops spoil and tools come back.
+- When memories fade, crops spoil and tools come back, and that the board warns you before a crop spoils.
 
 Nothing checks the picture on the `farm` screen, apart from its size.
