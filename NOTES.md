@@ -1,10 +1,8 @@
 # Notes
 
 ## Open questions about the spec
-- Is a week one choice, or several? "Works at home, lends tools, helps a neighbor **or** calls a work party" is read as one choice a week. Days still matter, since each party and chore has its own.
-- How does the game end? The spec doesn't say. It ends when the farm is finished, and has no deadline and no way to lose.
-- Must a refusal still be true on the day of the party? It's read as true at the start of the week, when it's given. So Friday's entry can quote "You've yet to do a thing for us" to a neighbor who helped that household earlier in the same week. That's about 1 refusal in 100, or one or two a game, and never one given to the player. The alternative is for the neighbors to answer in the order of the days, counting the help that they've been promised, which would change what each seed plays.
-- Should a game be saved? The spec names no files, so it isn't. The same seed and commands replay the same game.
+- May hay be booked for mowing when the summer's later weeks are all booked for other jobs? "Could still be stacked" is read as the calendar alone, so only summer's last week is turned down. Stacking would then mean calling off one of those jobs.
+- Should a neighbor blame a household that the player has called off? One that refused a neighbor because it was promised, and is then freed, is at no party that day. If it owed that neighbor a favor, its absence is noticed like any other.
 
 ## Rules that must always hold
 1. Nobody works in two places on the same day.
@@ -14,18 +12,23 @@
 5. The diary tells the truth about who turned up, what got built and who noticed an absence.
 6. I can always finish my farm, however badly I've begun.
 7. Looking around or mistyping a command never costs me a week.
+8. A household that has promised me a day is there on that day, unless I call it off, so a booked party that I hold always gets its stage built.
+9. Promises never outlast their booking: once it's held or called off, they cost me no more goodwill, apart from the favor or the letting down.
+10. A booking that's turned down, or called off in the week when I made it, leaves everyone's goodwill and plans as they were.
 
 ## Other rules
 **Time**
 - A year has four seasons of five weeks, and a week has six working days.
-- Households answer at the start of the week. The neighbors ask first, so the player's party gets whoever is left.
+- A week is one choice. The game has no deadline, and isn't saved.
+- Households answer at the start of the week. The neighbors ask first, so a party that the player hasn't booked gets whoever is left. A refusal need only be true when it's given.
 - A household goes to one place in a day. If it pleads a chore, it stays home that day.
-- A half-done crop spoils, and starts over, when the last season for its next stage ends. The board warns of that, even for hay that would be mown too late to stack, but it doesn't stop the player. The player only has to bring each crop in once. Each spring, the neighbors begin again on the crops and the upkeep that they had finished.
+- A half-done crop spoils, and starts over, when the last season for its next stage ends. The board warns of that, even for hay that would be mown too late to stack, but it doesn't stop the player from calling a party. The player only has to bring each crop in once. Each spring, the neighbors begin again on the crops and the upkeep that they had finished.
 
 **Goodwill**
 - It's the sum of trust (1, or 2 if generous, and 1 more between old neighbors), favors owed less favors due, kinship (2 for the host's kin, or else 1 if their own kin owe the host), and 1 for six weeks after working at a neighbor's party beside the player.
-- A noticed absence takes off 1 (2 if proud) for eight weeks, or until the absentee helps. Only the latest counts. Favors never fade.
-- A household comes if its goodwill is more than the urgency (1 to 4) of its chore that day. If not, it gives the heaviest reason.
+- Each promise takes 1 off a household's goodwill toward the player, until it's kept or called off.
+- A noticed absence, or being let down, takes off 1 (2 if proud) for eight weeks, or until the one at fault helps. Only the latest of either kind counts. Favors never fade.
+- A household comes if its goodwill is more than the urgency (1 to 4) of its chore that day. If not, it gives the heaviest reason. Its promises count as one reason, which loses a tie and names the earliest.
 - A host notices the absence of anyone who was asked, owed a favor when the week began, and was at no work party that day. A chore is no excuse, and the player's own party is one. Neighbors always ask the player.
 
 **Favors**
@@ -37,3 +40,12 @@
 - A person fills one place, and anyone can be a hand. A crew takes the willing households that fill the most trades, then the most places, then the most eager.
 - A day at a neighbor's party is a lesson in one trade: of those at work there that the player lacks, the one that the stage needs most of. Two lessons teach it.
 - The neighbors work on one job a week in winter, two in spring and three otherwise, at most. They go ahead one place short, and put off a party that's any shorter.
+
+**Bookings**
+- A booking is for the job's first stage that's neither done nor booked. Its week is one to four weeks off, has no other booking, and is later than that job's other bookings. The stage has to need a party and be in season then, any job that it waits for has to be finished, and mowing can't be booked for summer's last week.
+- Households answer at once, by today's goodwill. This week's parties don't count, and a chore counts only if it will still fall on that day. If the crew would be short, nothing is booked. Otherwise the households in the crew have promised.
+- A household that has promised comes, whatever chore or grudge it has by then, and does no other work that day.
+- Nobody is asked again when the party is held. So its entry has no refusals, and the player notices no absence.
+- In a booked week, only `call JOB` with no day or names takes the week. Any other `call`, `home`, `lend`, `help` or `rest` is told that the week is booked, even a `call` for a job that's booked later. In other weeks, `call` for a job with bookings only says when they are, and so does `ask` in any week.
+- `cancel JOB` calls off all of that job's bookings, earliest first. That frees the households, but the neighbors' parties stay as announced. Each household that promised is let down, unless the booking was made this week.
+- A booking or a calling off goes into the diary at once, with no day, and on the page of each household in that crew. The week's news doesn't repeat it.
