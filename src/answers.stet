@@ -1,4 +1,5 @@
 // How a household decides whether to come to a work party, and why it says no.
+import ./bookings { Booking }
 import ./calendar { Day, Week }
 import ./chores { Chores, Trouble }
 import ./memory { Absence, Help, Memory }
@@ -6,21 +7,39 @@ import ./people { Household, Kinship }
 import ./roster { Roster, Shift }
 
 // All that a household knows when it's asked.
-pub data Situation { week: Week, kinship: Kinship, memory: Memory, chores: Chores, roster: Roster }
+pub data Situation {
+  week: Week,
+  kinship: Kinship,
+  memory: Memory,
+  chores: Chores,
+  roster: Roster,
+  bookings: List<Booking> = [],
+}
 
 pub type Refusal =
   | committed(Shift)  // one of them already has this work that day
   | chore(Trouble)
   | unreturned(given: Help, returned: Size)
   | absence(Absence)
+  | promised(Week)  // the earliest of the days that they've promised the player
 
 // `eagerness` is by how many favors' worth the reasons to come win.
 pub type Answer = yes(eagerness: Int) | no(Refusal)
 
 // Everything that a household weighs, each in favors' worth.
-pub data Scales { trust: Int, owed: Int, kinship: Int, company: Int, grudge: Int, chore: Int }
+pub data Scales {
+  trust: Int,
+  owed: Int,
+  kinship: Int,
+  company: Int,
+  promises: Int,
+  grudge: Int,
+  chore: Int,
+}
 
-pub fn Scales.total(self) -> Int { @trust + @owed + @kinship + @company - @grudge - @chore }
+pub fn Scales.total(self) -> Int {
+  @trust + @owed + @kinship + @company - @promises - @grudge - @chore
+}
 
 pub fn Situation.trouble_on(self, household: Household, day: Day) -> Trouble? {
   chore = try @chores.get(household)
@@ -37,6 +56,11 @@ pub fn Situation.weigh(self, guest: Household, host: Household, day: Day?) -> Sc
     owed: @memory.owes(guest, host),
     kinship: if @kinship.are_kin(guest, host) { 2 } else if has_helped_kin { 1 } else { 0 },
     company: if is_newcomer and @memory.has_worked_beside_newcomer(guest, @week) { 1 } else { 0 },
+    promises: if is_newcomer {
+      @bookings.count(booking => booking.has_promise_from(guest))
+    } else {
+      0
+    },
     grudge: if @memory.grudge(guest, host, @week) is none { 0 } else { guest.temper.hurt },
     chore: if day is some(asked) and @trouble_on(guest, asked) is some(trouble) {
       trouble.urgency
@@ -64,6 +88,9 @@ spec fn is_real(
       and returned == now.memory.favors(host, guest)
       and returned < given.favors
     :absence(absence) => now.memory.grudge(guest, host, now.week) == absence
+    :promised(week) => host == :newcomer
+      and now.bookings.any(booking => booking.has_promise_from(guest) and booking.week == week)
+      and now.bookings.all(booking => not booking.has_promise_from(guest) or booking.week >= week)
   }
 }
 
@@ -78,8 +105,10 @@ pub fn Situation.answer(self, guest: Household, host: Household, day: Day) -> An
   // They come exactly when they're free and the scales tip toward coming.
   claim (result is :yes(_)) == (is_free and @weigh(guest, host, day).total() > 0)
 
-  // Anyone can be won over: a free household that owes six favors comes, whatever else is wrong.
-  claim if is_free and @memory.owes(guest, host) >= 6 { result is :yes(_) }
+  // Anyone can be won over: a free household that owes six favors, and one more for each day that
+  // it has promised the host, comes whatever else is wrong.
+  spec promises = @bookings.count(booking => host == :newcomer and booking.has_promise_from(guest))
+  claim if is_free and @memory.owes(guest, host) >= 6 + promises { result is :yes(_) }
 
   if @roster.commitment(guest, day) is some(shift) { return :no(:committed(shift)) }
   scales = @weigh(guest, host, day)
@@ -87,6 +116,14 @@ pub fn Situation.answer(self, guest: Household, host: Household, day: Day) -> An
 
   // They name whatever weighed most against coming.
   debt = -scales.owed
+  if scales.promises > max(scales.chore, max(debt, scales.grudge)) {
+    earliest = @bookings
+        .filter(booking => booking.has_promise_from(guest))
+        .min_by(booking => booking.week)
+      else panic("only a promise weighs as one")
+    return :no(:promised(earliest.week))
+  }
+
   if @trouble_on(guest, day) is some(trouble) and scales.chore >= max(debt, scales.grudge) {
     return :no(:chore(trouble))
   }

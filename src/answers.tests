@@ -1,4 +1,5 @@
 import ./chores { Chore }
+import ./people { Person }
 
 // The Garners are the player's kin, and the Ashbys are kin to the Holts.
 pub fn quiet_week() -> Situation {
@@ -61,4 +62,39 @@ test "a promise to someone else comes before any debt" {
   now.roster.assign(shift)
   now.memory.record_help(:newcomer, :ashby, favors(50))
   expect now.answer(:ashby, :newcomer, :monday) == :no(:committed(shift))
+}
+
+fn promise(person: Person, week: Week) -> Booking {
+  shift = Shift { person, day: :friday, farm: :newcomer, task: :stage(:fell) }
+  Booking { week, day: :friday, stage: :fell, crew: [shift], made_in: 5 }
+}
+
+test "each promise takes 1 off that household's goodwill, and only toward the player" {
+  var now = quiet_week()
+  now.bookings = [promise(:gil, 8), promise(:gwen, 6)]
+  expect now.answer(:garner, :newcomer, :monday) == :yes(1)
+  expect now.answer(:garner, :holt, :monday) == :yes(2)
+  expect now.answer(:ashby, :newcomer, :monday) == :yes(1)
+}
+
+test "a household that's held back by its promises names its own earliest" {
+  var now = quiet_week()
+  now.bookings = [promise(:abel, 9), promise(:gil, 6), promise(:ada, 7), promise(:abel, 8)]
+  expect now.answer(:ashby, :newcomer, :monday) == :no(:promised(7))
+}
+
+test "promises lose a tie with any other reason, and together can outweigh it" {
+  var now = quiet_week()
+  absence = Absence { week: 4, stage: :hew }
+  reason = each(Refusal.chore(:planting), :absence(absence), :unreturned(favors(1), 0))
+  match reason {
+    :chore(trouble) => now.chores[:ashby] = chore_until_thursday(trouble)
+    :absence(_) => now.memory.record_absence(:ashby, :newcomer, absence)
+    else => now.memory.record_help(:ashby, :newcomer, favors(1))
+  }
+
+  now.bookings.push(promise(:abel, 7))
+  expect now.answer(:ashby, :newcomer, :monday) == :no(reason)
+  now.bookings.push(promise(:abel, 8))
+  expect now.answer(:ashby, :newcomer, :monday) == :no(:promised(7))
 }

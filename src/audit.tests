@@ -248,6 +248,7 @@ fn Books.check_refusals(self, party: Party, entries: [Entry], before: Village) {
         expect given.favors > returned == @given(party.host, guest)
       }
       :absence(absence) => { expect @held(guest, party.host, before.week()) == absence }
+      :promised(_) => panic("nothing can be booked yet")
     }
   }
 }

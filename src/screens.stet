@@ -89,6 +89,7 @@ fn household(village: Village, neighbor: Household) -> Text {
   }
 
   if scales.company > 0 { parts.push("worked beside you lately +{scales.company}") }
+  if scales.promises > 0 { parts.push("promised to come -{scales.promises}") }
   if now.memory.grudge(neighbor, :newcomer, now.week) is some(absence) {
     parts.push("missed you in week {absence.week} -{scales.grudge}")
   }

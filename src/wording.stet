@@ -64,6 +64,7 @@ pub fn refusal(guest: Household, reason: Refusal) -> Text {
     }
     :absence(absence) =>
       "Where were you in week {absence.week}, when we had to {absence.stage.task}?"
+    :promised(week) => "We've already promised you a day in week {week}."
   }
 
   "\"{words}\""

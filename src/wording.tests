@@ -24,6 +24,7 @@ test "each refusal names the commitment or the memory behind it" {
     == `"We came in week 2 to fell the trees. That's 3 favors to your 1."`
   expect refusal(:ashby, :absence(Absence { week: 7, stage: :raising }))
     == `"Where were you in week 7, when we had to raise the barn?"`
+  expect refusal(:ashby, :promised(3)) == `"We've already promised you a day in week 3."`
 }
 
 test "an entry says who turned up, what was missing and who refused" {
