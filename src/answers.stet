@@ -154,3 +154,11 @@ pub fn Situation.record_help(edit self, giver: Household, receiver: Household, h
 
   @memory.record_help(giver, receiver, help)
 }
+
+// What a household goes by when it's asked about a later week: today's goodwill, none of this
+// week's parties, and just the chores that will last until then.
+pub fn Situation.looking_ahead_to(self, week: Week) -> Situation {
+  var ahead = Situation { ..self, roster: Roster.new() }
+  ahead.chores.retain((_, chore) => chore.last_week >= week)
+  ahead
+}

@@ -177,8 +177,12 @@ pub fn players_deed(entries: [Entry]) -> Event {
   deeds = entries.filter(entry => match entry.event {
     :work(party, _) => has_sent_someone(party, :newcomer)
     :helped(_, _) | :lent(_, _, _) | :made(_) | :rested => true
-    :remembered(_, _, _) | :lesson(_, _) | :noticed(_, _) | :returned(_, _) | :spoiled(_, _) =>
-      false
+    :remembered(_, _, _)
+      | :lesson(_, _)
+      | :noticed(_, _)
+      | :returned(_, _)
+      | :spoiled(_, _)
+      | :booked(_) => false
   })
 
   expect deeds.size == 1
@@ -248,7 +252,7 @@ fn Books.check_refusals(self, party: Party, entries: [Entry], before: Village) {
         expect given.favors > returned == @given(party.host, guest)
       }
       :absence(absence) => { expect @held(guest, party.host, before.week()) == absence }
-      :promised(_) => panic("nothing can be booked yet")
+      :promised(_) => panic("no audited game books yet")
     }
   }
 }

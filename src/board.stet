@@ -77,7 +77,7 @@ fn tool_hint(village: Village, chore: Chore) -> Text {
 fn span(chore: Chore) -> Text { "{chore.first_day.short}-{chore.last_day.short}" }
 
 fn prospect(village: Village, job: Job) -> Text {
-  stage = village.open_stage(job) catch obstacle { return explain(obstacle) }
+  stage = village.unbooked_stage(job) catch obstacle { return explain(obstacle) }
   task = capitalized(stage.task)
   if stage.is_solo() { return "{task}: you can do it at home." }
 
@@ -111,5 +111,14 @@ pub fn explain(obstacle: Obstacle) -> Text {
     :not_wanted(tool, neighbor) =>
       "{capitalized(name(neighbor))} have no use for a {tool.name} just now."
     :not_yours(job) => "The {job.noun} isn't one of your farm's jobs."
+    :needs_no_party(stage) => "You need no party to {stage.task}. Try: home {stage.job.name}"
+    :booked_for(booked) => booked
+      .map(booking => "{capitalized(booking.stage.task)}: booked for {wording.date(booking)}.")
+      .join(" ")
+    :out_of_reach => "You can only book one to four weeks ahead."
+    :week_taken(week) => "Week {week} is booked already."
+    :not_after(week) => "That has to come after week {week}."
+    :all_booked(job) => "All that's left of the {job.noun} is booked already."
+    :too_late_to_stack => "That would be too late to stack it, so the hay would spoil."
   }
 }

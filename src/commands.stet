@@ -12,6 +12,7 @@ pub type Command =
   | lend(Tool, Household)
   | make(Tool)
   | rest
+  | book(job: Job, week: Int, day: Day, asked: List<Household>)
   | ask(Job)
   | farm
   | neighbors
@@ -20,20 +21,21 @@ pub type Command =
   | instructions
   | quit
 
-// Those before `ask` take a week.
-pub table Verb | usage: Str                  | meaning: Str {
-  home         | "home [JOB or TOOL]"        | "do a one-person stage, or make a tool"
-  lend         | "lend TOOL NAME"            | "lend the tool that a neighbor's chore needs"
-  call         | "call JOB [DAY] [NAME...]"  | "call a work party, of everyone or those named"
-  help         | "help NAME"                 | "join their party, or help with their chores"
-  rest         | "rest"                      | "let the week go by"
-  ask          | "ask JOB"                   | "find out who would come, and why not"
-  farm         | "farm"                      | "see your farm, and what each stage needs"
-  neighbors    | "neighbors"                 | "see their trades, their kin and their goodwill"
-  diary        | "diary [WEEK, NAME or all]" | "read the village diary"
-  week         | "week"                      | "see this week's news again"
+// Those before `book` take a week.
+pub table Verb | usage: Str                    | meaning: Str {
+  home         | "home [JOB or TOOL]"          | "do a one-person stage, or make a tool"
+  lend         | "lend TOOL NAME"              | "lend the tool that a neighbor's chore needs"
+  call         | "call JOB [DAY] [NAME...]"    | "call a work party, of everyone or those named"
+  help         | "help NAME"                   | "join their party, or help with their chores"
+  rest         | "rest"                        | "let the week go by"
+  book         | "book JOB WEEK DAY [NAME...]" | "get a crew's word for a coming week"
+  ask          | "ask JOB"                     | "find out who would come, and why not"
+  farm         | "farm"                        | "see your farm, and what each stage needs"
+  neighbors    | "neighbors"                   | "see their trades, their kin and their goodwill"
+  diary        | "diary [WEEK, NAME or all]"   | "read the village diary"
+  week         | "week"                        | "see this week's news again"
 
-  quit         | "quit"                      | "leave the village"
+  quit         | "quit"                        | "leave the village"
 }
 
 pub type Mistake = unknown_verb | unknown_word(Text) | misused(Verb)
@@ -49,6 +51,10 @@ data Words {
 
 fn Words.count(self) -> Int {
   @jobs.size + @days.size + @households.size + @tools.size + @pages.size
+}
+
+fn Words.asked(self) -> List<Household> {
+  if @households.is_empty() { neighbors } else { @households }
 }
 
 // Three letters are enough for any word.
@@ -88,12 +94,14 @@ pub fn parse(line: Str) -> Command {
     :lend if words.count() == 2 and words.tools.size == words.households.size == 1 =>
       :lend(words.tools[0], words.households[0])
     :call
-        if words.jobs.size == 1
-          and words.days.size <= 1
-          and words.tools.size + words.pages.size == 0 => {
-      asked = if words.households.is_empty() { neighbors } else { words.households }
-      :call(words.jobs[0], words.days.first(), asked)
-    }
+      if words.jobs.size == 1
+        and words.days.size <= 1
+        and words.tools.size + words.pages.size == 0 =>
+          :call(words.jobs[0], words.days.first(), words.asked())
+    :book
+      if words.jobs.size == words.days.size == 1
+        and words.tools.is_empty()
+        and words.pages is [:week(week)] => :book(words.jobs[0], week, words.days[0], words.asked())
     :rest if words.count() == 0 => :rest
     :ask if words.count() == words.jobs.size == 1 => :ask(words.jobs[0])
     :farm if words.count() == 0 => :farm
@@ -121,3 +129,19 @@ expect parse("dance") fails :unknown_verb
 expect parse("call barn sunday") fails :unknown_word("sunday")
 expect parse("call barn well") fails :misused(:call)
 expect parse("home holt") fails :misused(:home)
+expect parse("book well 2 wed") == :book(:well, 2, :wednesday, neighbors)
+expect parse("boo the Holts on Sat, week 9, to hay") == :book(:hay, 9, :saturday, [:holt])
+
+test "a booking takes one job, one week and one day" {
+  words = each(
+    "well mon",
+    "well 2",
+    "2 mon",
+    "well all mon",
+    "well 2 3 mon",
+    "well 2 mon tue",
+    "well hay 2 mon",
+    "well 2 mon saw",
+  )
+  expect parse("book {words}") fails :misused(:book)
+}

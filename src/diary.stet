@@ -1,4 +1,5 @@
 // What the village diary records. wording.stet puts it into words.
+import ./bookings { Booking }
 import ./calendar { Day, Week }
 import ./chores { Trouble }
 import ./jobs { Job }
@@ -18,6 +19,7 @@ pub type Event =
   | made(Tool)
   | rested
   | spoiled(farm: Household, job: Job)
+  | booked(Booking)
 
 // An entry with no day is about the week as a whole.
 pub data Entry { week: Week, day: Day?, event: Event }
@@ -43,6 +45,7 @@ pub fn Event.involves(self, household: Household) -> Bool {
     :spoiled(farm, _) => farm == household
     :helped(other, _) | :remembered(other, _, _) | :lent(_, other, _) | :returned(_, other) =>
       household == other or household == :newcomer
+    :booked(booking) => household == :newcomer or booking.has_promise_from(household)
     :lesson(_, _) | :made(_) | :rested => household == :newcomer
   }
 }

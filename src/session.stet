@@ -9,7 +9,7 @@ import ./jobs { Job }
 import ./people { Household }
 import ./prose { paragraph }
 import ./screens
-import ./village { Move, Obstacle, Village }
+import ./village { Move, Obstacle, ShortCrew, Village }
 import ./wording
 
 pub data Response { text: Text, is_last: Bool = false }
@@ -29,7 +29,7 @@ pub fn welcome(village: Village) -> Text {
 fn instructions() -> Text {
   rows = Verb.all.map(verb => ["  {verb.usage}", "{verb.meaning}"].map(cell => copy cell))
   lines = unicode.format_table(rows, []).lines().map(line => "{line}\n")
-  looking = Int(Verb.ask)
+  looking = Int(Verb.book)
   "Each of these takes the week:\n{lines[..looking].join("")}These take no time:\n{lines[looking..].join("")}"
 }
 
@@ -81,7 +81,8 @@ fn obey(edit village: Village, command: Command) -> Text {
     :lend(tool, neighbor) => take_turn(edit village, :lend(tool, neighbor))
     :make(tool) => take_turn(edit village, :make(tool))
     :rest => take_turn(edit village, :rest)
-    :ask(job) => screens.soundings(village, village.open_stage(job))
+    :book(job, week, day, asked) => book_party(edit village, job, week, day, asked)
+    :ask(job) => screens.soundings(village, village.unbooked_stage(job))
     :farm => screens.homestead(village)
     :neighbors => screens.households(village)
     :diary(page) => screens.diary_page(village, page)
@@ -119,11 +120,8 @@ fn excuses(village: Village, day: Day) -> Int {
 
 // With no day given, this picks the one that costs least, and won't waste the week on a short crew.
 fn call_party(edit village: Village, job: Job, chosen: Day?, asked: [Household]) -> Text {
-  stage = village.open_stage(job)
-  if stage.is_solo() {
-    return paragraph("", "You need no party to {stage.task}. Try: home {job.name}")
-  }
-
+  stage = village.unbooked_stage(job)
+  if stage.is_solo() { fail Obstacle.needs_no_party(stage) }
   if chosen is some(day) { return take_turn(edit village, :work(job, day, asked)) }
 
   best = Day.all
@@ -138,6 +136,15 @@ fn call_party(edit village: Village, job: Job, chosen: Day?, asked: [Household])
   }
 
   take_turn(edit village, :work(job, best.day, asked))
+}
+
+fn book_party(edit village: Village, job: Job, week: Int, day: Day, asked: [Household]) -> Text {
+  booking = village.book(job, week, day, asked) catch ShortCrew { party } {
+    return paragraph("", "You'd be short of {wording.places(party.missing)}, so nothing is booked.")
+      + wording.refusals(party, "  - ")
+  }
+
+  paragraph("", wording.sentence(:booked(booking), false))
 }
 
 // Only the parties that the player was at are told in full.

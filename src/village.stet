@@ -1,6 +1,7 @@
 // The whole game's state, and how one week leads to the next.
 import random { Rng }
 import ./answers { Situation }
+import ./bookings { Booking }
 import ./calendar { Day, Season, Week }
 import ./chores { Trouble }
 import ./diary { Entry, Event }
@@ -25,7 +26,7 @@ pub type Move =
   | make(Tool)
   | rest
 
-// Why a move can't be made.
+// Why a move or a booking can't be made.
 pub type Obstacle =
   | finished(Job)
   | waits_for(job: Job, earlier: Job)
@@ -33,6 +34,16 @@ pub type Obstacle =
   | not_yours(Job)
   | tool_is(Tool, Whereabouts)
   | not_wanted(Tool, Household)
+  | needs_no_party(Stage)
+  | booked_for(List<Booking>)  // all of the job's bookings
+  | out_of_reach
+  | week_taken(Week)
+  | not_after(Week)
+  | all_booked(Job)
+  | too_late_to_stack
+
+// A booking that too few would promise to come to.
+pub data ShortCrew { party: Party }
 
 pub type Village {
   pub readonly now: Situation,
@@ -92,8 +103,8 @@ pub fn Village.is_won(self) -> Bool {
   jobs.farm_jobs.all(job => @farm(:newcomer).has_finished(job))
 }
 
-// The stage of this job that the player could work on this week. Fails with an Obstacle.
-pub fn Village.open_stage(self, job: Job) -> Stage {
+// Fails with an Obstacle unless the job is the player's, is unfinished and waits for no other.
+fn Village.next_stage(self, job: Job) -> Stage {
   if not jobs.farm_jobs.has(job) { fail Obstacle.not_yours(job) }
   farm = @farm(:newcomer)
   stage = farm.next_stage(job) else fail Obstacle.finished(job)
@@ -101,6 +112,12 @@ pub fn Village.open_stage(self, job: Job) -> Stage {
     fail Obstacle.waits_for(job, earlier)
   }
 
+  stage
+}
+
+// The stage of this job that the player could work on this week. Fails with an Obstacle.
+pub fn Village.open_stage(self, job: Job) -> Stage {
+  stage = @next_stage(job)
   if not jobs.is_open(stage.window, @season()) { fail Obstacle.out_of_season(stage) }
   if shed.needed_for(stage) is some(tool) { @check_tool(tool, :at_home) }
   stage
@@ -113,6 +130,52 @@ fn Village.check_tool(self, tool: Tool, wanted: Whereabouts) {
 // Who would come if the player called this party. Calling it gives just this result.
 pub fn Village.sound_out(self, stage: Stage, day: Day, asked: [Household]) -> Party {
   muster(@now, Invitation { host: :newcomer, stage, day }, asked, @trades.learned())
+}
+
+// Earliest first.
+pub fn Village.bookings_for(self, job: Job) -> List<Booking> {
+  @now.bookings.filter(booking => booking.stage.job == job)
+}
+
+// The job's open stage, unless it has bookings. Fails with an Obstacle.
+pub fn Village.unbooked_stage(self, job: Job) -> Stage {
+  booked = @bookings_for(job)
+  if not booked.is_empty() { fail Obstacle.booked_for(booked) }
+  @open_stage(job)
+}
+
+// The job's first stage that's neither done nor booked, if that week will do for it. Fails with an
+// Obstacle.
+fn Village.stage_to_book(self, job: Job, week: Week) -> Stage {
+  if @now.bookings.any(booking => booking.week == week) { fail Obstacle.week_taken(week) }
+  booked = @bookings_for(job)
+  if booked.last() is some(latest) and latest.week > week { fail Obstacle.not_after(latest.week) }
+
+  // A job's bookings are for its next stages, one each.
+  next = @next_stage(job)
+  left = job.stages().filter(stage => not stage.comes_before(next))
+  stage = left.get(booked.size) else fail Obstacle.all_booked(job)
+  if stage.is_solo() { fail Obstacle.needs_no_party(stage) }
+  if not jobs.is_open(stage.window, calendar.season_of(week)) { fail Obstacle.out_of_season(stage) }
+  if stage.is_too_late_in(week) { fail Obstacle.too_late_to_stack }
+  stage
+}
+
+// Gets a crew's word for a coming week, which takes no time. Fails with an Obstacle or a ShortCrew.
+pub fn Village.book(edit self, job: Job, week: Int, day: Day, asked: [Household]) -> Booking {
+  if week <= @now.week or week - @now.week > bookings.most_weeks_ahead {
+    fail Obstacle.out_of_reach
+  }
+
+  stage = @stage_to_book(job, week)
+  invitation = Invitation { host: :newcomer, stage, day }
+  party = muster(@now.looking_ahead_to(week), invitation, asked, @trades.learned())
+  if not party.is_full() { fail ShortCrew { party } }
+
+  booking = Booking { week, day, stage, crew: party.crew, made_in: @now.week }
+  @now.bookings.push(booking)
+  @note(none, :booked(booking))
+  booking
 }
 
 // Whether each household in this crew, apart from the hosts, has gained a favor with them.
@@ -175,7 +238,7 @@ fn Village.make_move(edit self, move: Move, edit roster: Roster) -> List<Party> 
   var parties = copy @parties
   match move {
     :work(job, day, asked) => {
-      party = @sound_out(@open_stage(job), day, asked)
+      party = @sound_out(@unbooked_stage(job), day, asked)
       party.book(edit roster)
       parties.push(party)
     }

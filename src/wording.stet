@@ -1,5 +1,6 @@
 // Puts refusals and diary entries into words.
 import ./answers { Refusal }
+import ./bookings { Booking }
 import ./diary { Entry, Event }
 import ./party { Party }
 import ./people { Household, Skill }
@@ -36,6 +37,9 @@ pub fn standing(owes: Int) -> Text {
     "you're square"
   }
 }
+
+// "Wed of week 2"
+pub fn date(booking: Booking) -> Text { "{booking.day.short} of week {booking.week}" }
 
 // This follows "to".
 fn purpose(task: Task) -> Text {
@@ -107,7 +111,7 @@ fn work(party: Party, is_built: Bool, is_brief: Bool) -> Text {
   "{host} called a party to {party.stage.task}{came} {outcome}"
 }
 
-fn sentence(event: Event, is_brief: Bool) -> Text {
+pub fn sentence(event: Event, is_brief: Bool) -> Text {
   match event {
     :work(party, is_built) => work(party, is_built, is_brief)
     :helped(neighbor, task) => "You went over to {name(neighbor)} to {purpose(task)}."
@@ -123,6 +127,8 @@ fn sentence(event: Event, is_brief: Bool) -> Text {
     :rested => "You kept to your own yard, and hoed and mended."
     :spoiled(farm, job) =>
       "{capitalized(possessive(farm))} {job.noun} was left too long, and has spoiled."
+    :booked(booking) =>
+      "You booked {date(booking)} to {booking.stage.task}, with {names(booking.guests())}."
   }
 }
 
@@ -132,14 +138,19 @@ pub fn entry(written: Entry, is_brief: Bool) -> Text {
   is_sequel = written.event is :remembered(_, _, _) | :lesson(_, _)
   day = if is_sequel { "" } else { written.day?.short else "" }
   var text = paragraph("  {day.pad_end(5)}", sentence(written.event, is_brief))
-  if not is_brief and written.event is :work(party, _) {
-    for reply in party.replies {
-      :no(reason) = reply.answer else continue
-      text += paragraph(
-        "       - ",
-        "{capitalized(name(reply.household))} said no: {refusal(reply.household, reason)}",
-      )
-    }
+  if not is_brief and written.event is :work(party, _) { text += refusals(party, "       - ") }
+  text
+}
+
+// A paragraph for each household that said no, beside this label.
+pub fn refusals(party: Party, label: Str) -> Text {
+  var text = ""
+  for reply in party.replies {
+    :no(reason) = reply.answer else continue
+    text += paragraph(
+      label,
+      "{capitalized(name(reply.household))} said no: {refusal(reply.household, reason)}",
+    )
   }
 
   text

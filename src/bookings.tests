@@ -1,0 +1,95 @@
+// Books parties as the player does, by typing.
+import ./session
+import ./village { Village, beloved }
+import ./wording { unwrapped }
+
+// Types each line, and returns the last one's reply with its wrapping undone.
+fn say(edit village: Village, lines: Str) -> Text {
+  var reply = ""
+  for line in lines.split(';') { reply = session.respond(edit village, line).text }
+  unwrapped(reply)
+}
+
+fn rest_until(edit village: Village, week: Week) {
+  while village.week() < week { village.play(:rest) }
+}
+
+// The last line's reply, in that week of a village where everyone is willing.
+fn reply_in_week(week: Week, lines: Str) -> Text {
+  var village = beloved(1)
+  rest_until(edit village, week)
+  say(edit village, lines)
+}
+
+test reply_in_week {
+  3, "book well 3 mon"                                   => "You can only book one to four weeks ahead."
+  3, "book well 8 mon"                                   => "You can only book one to four weeks ahead."
+  3, "book well -9223372036854775808 mon"                => "You can only book one to four weeks ahead."
+  3, "book well 9223372036854775807 mon"                 => "You can only book one to four weeks ahead."
+  3, "book well 6 mon; book hay 6 tue"                   => "Week 6 is booked already."
+  3, "book well 6 mon; book well 5 tue"                  => "That has to come after week 6."
+  1, "book field 2 mon"                                  => "You need no party to grub out the brush. Try: home field"
+  1, "book well 2 mon; book well 3 mon; book well 4 mon" => "You need no party to build the windlass. Try: home well"
+  1, "book wheat 2 mon"                                  => "The field has to be finished first."
+  1, "home field; book field 3 mon; book field 4 mon; book wheat 5 mon" => "The field has to be finished first."
+  1, "book roof 2 mon"                                   => "The roof isn't one of your farm's jobs."
+  6, "call hay; call hay; book hay 9 mon"                => "Your hay is done already."
+  3, "book hay 6 mon; book hay 7 mon; book hay 7 tue"    => "Week 7 is booked already."
+  5, "book hay 6 mon; book hay 7 mon; book hay 8 tue"    => "All that's left of the hay is booked already."
+  1, "book hay 5 mon"                                    => "Mow the meadow: only in summer."
+  8, "book hay 9 mon; book hay 11 mon"                   => "Stack the hay: only in summer."
+  14, "book well 16 mon"                                 => "Dig the well shaft: only when there's no frost."
+  8, "book hay 10 mon"                                   => "That would be too late to stack it, so the hay would spoil."
+  1, "book well 2 mon fairley"                           => "You'd be short of 1 mason, so nothing is booked."
+}
+
+test "each booking is for the job's next stage, in season then, and other jobs can come between" {
+  var village = beloved(1)
+  rest_until(edit village, 5)
+  expect say(edit village, "book hay 6 tue").starts_with("You booked Tue of week 6 to mow the")
+  expect say(edit village, "book hay 9 sat").starts_with("You booked Sat of week 9 to stack the")
+  expect say(edit village, "book well 7 mon").starts_with("You booked Mon of week 7 to dig the")
+  expect village.week() == 5
+}
+
+test "before its week, a call or an ask only says when the job is booked" {
+  line = each("call hay", "call hay mon", "call hay holt", "ask hay")
+  expect reply_in_week(4, "book hay 6 tue; book hay 7 wed; {line}")
+    == "Mow the meadow: booked for Tue of week 6. Stack the hay: booked for Wed of week 7."
+}
+
+test "this week's parties don't stand in a booking's way" {
+  var village = Village(1)
+  expect village.now.answer(:brandt, :newcomer, :tuesday) is :no(:committed(_))
+  expect say(edit village, "book well 2 tue brandt corrigan").starts_with("You booked")
+}
+
+test "a chore counts against a booking only if it will still fall on that day" {
+  var village = Village(28)
+  expect village.now.chores[:dunmore].first_day == :wednesday
+  week = village.now.chores[:dunmore].last_week
+  expect say(edit village, "book well {week} wed dunmore garner").contains("The potatoes")
+  when = each("{week} tue", "{week + 1} wed")
+  expect say(edit village, "book well {when} dunmore garner").starts_with("You booked")
+}
+
+test "a booking goes by today's goodwill, even if a grudge will have faded by then" {
+  var village = Village(172)
+  _ = say(edit village, "call well; call well")
+  rest_until(edit village, 10)
+  expect village.now.looking_ahead_to(14).weigh(:fairley, :newcomer, none).grudge == 1
+}
+
+test "a booking is on the page of each household in its crew, and isn't in the week's news" {
+  var village = Village(1)
+  entry = say(edit village, "book well 3 wed")
+  expect entry
+    == "You booked Wed of week 3 to dig the well shaft, with the Corrigans and the Eklunds."
+  for neighbor in neighbors {
+    expect say(edit village, "diary {neighbor.name}").contains(entry)
+      == (neighbor is :corrigan | :eklund)
+  }
+
+  expect not say(edit village, "rest").contains("You booked")
+  expect say(edit village, "diary").starts_with("Week 1, spring of year 1 {entry} Tue")
+}
