@@ -162,3 +162,15 @@ pub fn Situation.looking_ahead_to(self, week: Week) -> Situation {
   ahead.chores.retain((_, chore) => chore.last_week >= week)
   ahead
 }
+
+pub fn Situation.booking_this_week(self) -> read Booking? {
+  @bookings.first_where(booking => booking.week == @week)
+}
+
+// The week's booking has been held, so its promises end. Those for the new week go on the roster
+// before any neighbor can ask.
+pub fn Situation.next_week(edit self) {
+  @bookings.retain(booking => booking.week != @week)
+  @week += 1
+  @roster = if @booking_this_week() is some(booking) { booking.roster() } else { Roster.new() }
+}

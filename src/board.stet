@@ -32,6 +32,7 @@ pub fn show(village: Village) -> Text {
     text += paragraph("  {job.name.pad_end(7)}", prospect(village, job) + warning(village, job))
   }
 
+  village.check_week_is_free() catch obstacle { text += paragraph("", explain(obstacle)) }
   text
 }
 
@@ -115,6 +116,7 @@ pub fn explain(obstacle: Obstacle) -> Text {
     :booked_for(booked) => booked
       .map(booking => "{capitalized(booking.stage.task)}: booked for {wording.date(booking)}.")
       .join(" ")
+    :week_is_booked(job) => "This week is booked. Type: call {job.name}, or cancel {job.name}"
     :out_of_reach => "You can only book one to four weeks ahead."
     :week_taken(week) => "Week {week} is booked already."
     :not_after(week) => "That has to come after week {week}."

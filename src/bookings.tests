@@ -10,6 +10,10 @@ fn say(edit village: Village, lines: Str) -> Text {
   unwrapped(reply)
 }
 
+fn goodwill(village: Village, neighbor: Household) -> Int {
+  village.now.weigh(neighbor, :newcomer, none).total()
+}
+
 fn rest_until(edit village: Village, week: Week) {
   while village.week() < week { village.play(:rest) }
 }
@@ -92,4 +96,54 @@ test "a booking is on the page of each household in its crew, and isn't in the w
 
   expect not say(edit village, "rest").contains("You booked")
   expect say(edit village, "diary").starts_with("Week 1, spring of year 1 {entry} Tue")
+}
+
+test "in a booked week, every other move is turned down" {
+  var village = Village(1)
+  _ = say(edit village, "book well 2 wed; book well 3 mon; rest")
+  reminder = "This week is booked. Type: call well, or cancel well"
+  line = each(
+    "rest",
+    "home",
+    "home field",
+    "home well",
+    "home ladder",
+    "help holt",
+    "lend saw eklund",
+    "call barn",
+    "call well wed",
+    "call well brandt corrigan",
+    "call well ashby brandt corrigan dunmore eklund fairley garner holt",
+  )
+  expect say(edit village, line) == reminder and village.week() == 2
+  expect say(edit village, "week").ends_with(reminder)
+  expect say(edit village, "ask well").starts_with("Dig the well shaft: booked for Wed of week 2.")
+}
+
+test "a household that has promised comes despite a new chore, and tells the neighbors so" {
+  var village = Village(14)
+  _ = say(edit village, "book well 2 thu; rest")
+  expect village.now.trouble_on(:brandt, :thursday) == :lambing
+  page = say(edit village, "call well; diary")
+  expect page.contains(`The Brandts said no: "We're promised to the newcomer that day."`)
+  expect page.contains("Berta and Ben Brandt; Dora Dunmore. The shaft has struck water. Fri")
+}
+
+test "once the party is held, a promise has become a favor, and the later ones stand" {
+  var village = Village(1)
+  _ = say(edit village, "book well 2 wed; book well 4 sat; rest")
+  expect goodwill(village, :corrigan) == 1 and village.now.memory.owes(:newcomer, :corrigan) == 0
+  _ = say(edit village, "call well")
+  expect goodwill(village, :corrigan) == 1 and village.now.memory.owes(:newcomer, :corrigan) == 1
+  expect village.now.bookings.map(booking => booking.stage) == [:lining]
+}
+
+test "a crop that's booked for the last week that it can wait is brought in" {
+  var village = beloved(1)
+  _ = say(edit village, "home field; call field; call field; book wheat 5 mon; rest; call wheat")
+  _ = say(edit village, "book hay 9 sat; book hay 10 mon; rest; rest; rest; call hay; call hay")
+  _ = say(edit village, "book wheat 15 sat; rest; rest; rest; rest; call wheat")
+  _ = say(edit village, "book wheat 20 sat; rest; rest; rest; rest; call wheat")
+  expect village.week() == 21
+  expect [jobs.Job.hay, :wheat].all(crop => village.farm(:newcomer).has_finished(crop))
 }

@@ -7,12 +7,12 @@ import ./shed { Tool }
 
 pub type Command =
   | home(Job?)
-  | call(job: Job, day: Day?, asked: List<Household>)
+  | call(job: Job, day: Day?, named: List<Household>)
   | help(Household)
   | lend(Tool, Household)
   | make(Tool)
   | rest
-  | book(job: Job, week: Int, day: Day, asked: List<Household>)
+  | book(job: Job, week: Int, day: Day, named: List<Household>)
   | ask(Job)
   | farm
   | neighbors
@@ -38,6 +38,11 @@ pub table Verb | usage: Str                    | meaning: Str {
   quit         | "quit"                        | "leave the village"
 }
 
+// Everyone is asked, unless some are named.
+pub fn asked(named: [Household]) -> List<Household> {
+  if named.is_empty() { neighbors } else { named }
+}
+
 pub type Mistake = unknown_verb | unknown_word(Text) | misused(Verb)
 
 // The words after the verb, which may come in any order.
@@ -51,10 +56,6 @@ data Words {
 
 fn Words.count(self) -> Int {
   @jobs.size + @days.size + @households.size + @tools.size + @pages.size
-}
-
-fn Words.asked(self) -> List<Household> {
-  if @households.is_empty() { neighbors } else { @households }
 }
 
 // Three letters are enough for any word.
@@ -97,11 +98,12 @@ pub fn parse(line: Str) -> Command {
       if words.jobs.size == 1
         and words.days.size <= 1
         and words.tools.size + words.pages.size == 0 =>
-          :call(words.jobs[0], words.days.first(), words.asked())
+          :call(words.jobs[0], words.days.first(), words.households)
     :book
       if words.jobs.size == words.days.size == 1
         and words.tools.is_empty()
-        and words.pages is [:week(week)] => :book(words.jobs[0], week, words.days[0], words.asked())
+        and words.pages is [:week(week)] =>
+          :book(words.jobs[0], week, words.days[0], words.households)
     :rest if words.count() == 0 => :rest
     :ask if words.count() == words.jobs.size == 1 => :ask(words.jobs[0])
     :farm if words.count() == 0 => :farm
@@ -116,7 +118,7 @@ pub fn parse(line: Str) -> Command {
   }
 }
 
-expect parse("call barn") == :call(:barn, none, neighbors)
+expect parse("call barn") == :call(:barn, none, [])
 
 expect parse(" Call the Holts, ashby to the BARN on thu")
   == :call(:barn, :thursday, [:holt, :ashby])
@@ -129,7 +131,7 @@ expect parse("dance") fails :unknown_verb
 expect parse("call barn sunday") fails :unknown_word("sunday")
 expect parse("call barn well") fails :misused(:call)
 expect parse("home holt") fails :misused(:home)
-expect parse("book well 2 wed") == :book(:well, 2, :wednesday, neighbors)
+expect parse("book well 2 wed") == :book(:well, 2, :wednesday, [])
 expect parse("boo the Holts on Sat, week 9, to hay") == :book(:hay, 9, :saturday, [:holt])
 
 test "a booking takes one job, one week and one day" {

@@ -52,9 +52,11 @@ pub fn respond(edit village: Village, line: Str) -> Response {
   // No line makes anyone forget a favor.
   claim village.now.memory.keeps_all_help((old village).now.memory)
 
-  // Resting and helping are never turned down.
+  // Resting and helping are never turned down, unless the week is booked.
   claim if commands.parse(line) returns command {
-    if command is :rest | :help(_) { village.week() == (old village).week() + 1 }
+    if command is :rest | :help(_) and (old village).now.booking_this_week() is none {
+      village.week() == (old village).week() + 1
+    }
   }
 
   command = commands.parse(line) catch mistake {
@@ -76,12 +78,12 @@ fn correction(mistake: Mistake) -> Text {
 fn obey(edit village: Village, command: Command) -> Text {
   match command {
     :home(job) => work_at_home(edit village, job)
-    :call(job, day, asked) => call_party(edit village, job, day, asked)
+    :call(job, day, named) => call_party(edit village, job, day, named)
     :help(neighbor) => take_turn(edit village, :help(neighbor))
     :lend(tool, neighbor) => take_turn(edit village, :lend(tool, neighbor))
     :make(tool) => take_turn(edit village, :make(tool))
     :rest => take_turn(edit village, :rest)
-    :book(job, week, day, asked) => book_party(edit village, job, week, day, asked)
+    :book(job, week, day, named) => book_party(edit village, job, week, day, commands.asked(named))
     :ask(job) => screens.soundings(village, village.unbooked_stage(job))
     :farm => screens.homestead(village)
     :neighbors => screens.households(village)
@@ -97,6 +99,7 @@ fn is_home_work(village: Village, job: Job) -> Bool {
 }
 
 fn work_at_home(edit village: Village, chosen: Job?) -> Text {
+  village.check_week_is_free()
   job = (chosen else jobs.farm_jobs.first_where(job => is_home_work(village, job)))
     else return paragraph(
       "",
@@ -119,9 +122,16 @@ fn excuses(village: Village, day: Day) -> Int {
 }
 
 // With no day given, this picks the one that costs least, and won't waste the week on a short crew.
-fn call_party(edit village: Village, job: Job, chosen: Day?, asked: [Household]) -> Text {
+fn call_party(edit village: Village, job: Job, chosen: Day?, named: [Household]) -> Text {
+  if village.now.booking_this_week()?.stage.job == job and chosen is none and named.is_empty() {
+    return take_turn(edit village, :hold_booking)
+  }
+
+  village.check_week_is_free()
   stage = village.unbooked_stage(job)
   if stage.is_solo() { fail Obstacle.needs_no_party(stage) }
+
+  asked = commands.asked(named)
   if chosen is some(day) { return take_turn(edit village, :work(job, day, asked)) }
 
   best = Day.all

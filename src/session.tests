@@ -65,10 +65,11 @@ fn is_record_of(command: Command, deed: Event) -> Bool {
   match (command, deed) {
     (:home(job), :work(party, _)) =>
       party.host == :newcomer and party.stage.is_solo() and (job is none or job == party.stage.job)
-    (:call(job, day, asked), :work(party, _)) => party.host == :newcomer
+    (:call(job, day, named), :work(party, _)) => party.host == :newcomer
       and party.stage.job == job
       and (day is none or day == party.day)
-      and party.replies.map(reply => reply.household) == asked
+      and party.replies.map(reply => reply.household)
+        == if named.is_empty() { people.neighbors } else { named }
     (:help(neighbor), :work(party, _)) => party.host == neighbor
     (:help(neighbor), :helped(other, _)) => other == neighbor
     (:lend(tool, neighbor), _) =>

@@ -21,6 +21,7 @@ pub const favors_when_needed = 2
 // What the player does with a week. Work that needs no party is a `work` that asks nobody.
 pub type Move =
   | work(job: Job, day: Day, asked: List<Household>)
+  | hold_booking
   | help(Household)
   | lend(Tool, Household)
   | make(Tool)
@@ -36,6 +37,7 @@ pub type Obstacle =
   | not_wanted(Tool, Household)
   | needs_no_party(Stage)
   | booked_for(List<Booking>)  // all of the job's bookings
+  | week_is_booked(Job)
   | out_of_reach
   | week_taken(Week)
   | not_after(Week)
@@ -54,7 +56,8 @@ pub type Village {
   farms: Map<Household, Farm>,
   rng: Rng,
 }
-  // Between weeks, the roster holds just the neighbors' plans. `play` books the player on a copy.
+  // Between weeks, the roster holds just the neighbors' plans and promises. `play` books the player
+  // on a copy.
   claim @now.roster.leaves_player_free()
 
   // Help is never forgotten.
@@ -144,6 +147,11 @@ pub fn Village.unbooked_stage(self, job: Job) -> Stage {
   @open_stage(job)
 }
 
+// Fails with an Obstacle if this week has a booking.
+pub fn Village.check_week_is_free(self) {
+  if @now.booking_this_week() is some(booking) { fail Obstacle.week_is_booked(booking.stage.job) }
+}
+
 // The job's first stage that's neither done nor booked, if that week will do for it. Fails with an
 // Obstacle.
 fn Village.stage_to_book(self, job: Job, week: Week) -> Stage {
@@ -191,7 +199,11 @@ pub fn Village.play(edit self, move: Move) {
   // A move that can't be made costs nothing.
   claim if fails { identical(self, old self) }
   claim if succeeds { @now.week == old @now.week + 1 }
-  claim if move is :rest | :help(_) { succeeds }
+
+  // In a booked week, its party is the only move. In any other, the player can always rest or help.
+  spec is_booked = (old @now.bookings).any(booking => booking.week == old @now.week)
+  claim if is_booked { succeeds == (move == :hold_booking) }
+  claim if not is_booked and move is :rest | :help(_) { succeeds }
 
   // All of the week's help is remembered: the neighbors' for each other, theirs for the player, and
   // the player's for them.
@@ -235,12 +247,17 @@ fn Village.make_move(edit self, move: Move, edit roster: Roster) -> List<Party> 
       )
   }
 
+  if move != :hold_booking { @check_week_is_free() }
   var parties = copy @parties
   match move {
     :work(job, day, asked) => {
       party = @sound_out(@unbooked_stage(job), day, asked)
       party.book(edit roster)
       parties.push(party)
+    }
+    :hold_booking => {
+      booking = @now.booking_this_week() else panic("only a booked week has a party to hold")
+      parties.push(booking.hold(edit roster))
     }
     :help(neighbor) => {
       if parties.find_where(party => party.is_open_at(neighbor)) is some(at) {
@@ -268,7 +285,7 @@ fn Village.end_week(edit self, known: Size) {
   @spoil_crops()
   @take_back_tools()
   @diary[known..].sort_by_int(entry => if entry.day is some(day) { Int(day) } else { Day.all.size })
-  @now.week += 1
+  @now.next_week()
   @begin_week(@diary[known..].filter_map(entry => entry.event.ended_chore()))
 }
 
@@ -277,7 +294,6 @@ fn Village.note(edit self, day: Day?, take event: Event) {
 }
 
 fn Village.begin_week(edit self, ended_chores: [(Household, Trouble)]) {
-  @now.roster = Roster.new()
   chores.turn_over(edit @now.chores, ended_chores, @now.week, edit @rng)
   if calendar.is_new_year(@now.week) { @renew_yearly_jobs() }
   @parties = plans.announce(edit @now, @farms, edit @rng)
