@@ -182,7 +182,8 @@ pub fn players_deed(entries: [Entry]) -> Event {
       | :noticed(_, _)
       | :returned(_, _)
       | :spoiled(_, _)
-      | :booked(_) => false
+      | :booked(_)
+      | :called_off(_, _) => false
   })
 
   expect deeds.size == 1

@@ -117,6 +117,7 @@ pub fn explain(obstacle: Obstacle) -> Text {
       .map(booking => "{capitalized(booking.stage.task)}: booked for {wording.date(booking)}.")
       .join(" ")
     :week_is_booked(job) => "This week is booked. Type: call {job.name}, or cancel {job.name}"
+    :nothing_booked(job) => "Nothing is booked for the {job.noun}."
     :out_of_reach => "You can only book one to four weeks ahead."
     :week_taken(week) => "Week {week} is booked already."
     :not_after(week) => "That has to come after week {week}."

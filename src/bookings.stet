@@ -39,3 +39,8 @@ pub fn Booking.hold(self, edit roster: Roster) -> Party {
   )
   Party { host: :newcomer, stage: @stage, day: @day, replies: [], crew: @crew, missing: [] }
 }
+
+// Who is let down if it's called off in this week.
+pub fn Booking.let_down_in(self, week: Week) -> List<Household> {
+  if week == @made_in { [] } else { @guests() }
+}

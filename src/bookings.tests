@@ -1,4 +1,5 @@
 // Books parties as the player does, by typing.
+import ./memory { Absence }
 import ./session
 import ./village { Village, beloved }
 import ./wording { unwrapped }
@@ -146,4 +147,63 @@ test "a crop that's booked for the last week that it can wait is brought in" {
   _ = say(edit village, "book wheat 20 sat; rest; rest; rest; rest; call wheat")
   expect village.week() == 21
   expect [jobs.Job.hay, :wheat].all(crop => village.farm(:newcomer).has_finished(crop))
+}
+
+test "calling off in the week of the booking leaves the game as if it had never been made" {
+  var village = Village(1), untouched = Village(1)
+  expect say(edit village, "book well 2 wed; book well 4 sat; cancel well")
+    == "You called off Wed of week 2, the day to dig the well shaft. You called off Sat of week 4, the day to line the well."
+  expect say(edit village, "diary garner").ends_with("the day to line the well.")
+  expect say(edit village, "cancel well") == "Nothing is booked for the well."
+  for line in ["neighbors", "ask well", "rest", "rest"] {
+    expect say(edit village, line) == say(edit untouched, line)
+  }
+}
+
+test "of one job's bookings, only those from an earlier week let anyone down" {
+  var village = Village(1)
+  reply = say(edit village, "book well 3 wed; rest; book well 5 sat; cancel well")
+  expect reply
+    == "You called off Wed of week 3, the day to dig the well shaft. The Corrigans and the Eklunds are let down. You called off Sat of week 5, the day to line the well."
+  for neighbor in neighbors {
+    grudge = village.now.memory.grudge(neighbor, :newcomer, 2)
+    expect (grudge == Absence { week: 2, stage: :shaft, is_letdown: true })
+      == (neighbor is :corrigan | :eklund)
+  }
+}
+
+test "a household that's let down twice at once minds the later booking, and only once" {
+  var village = beloved(1)
+  _ = say(edit village, "book well 3 wed brandt garner; book well 4 wed brandt garner; rest")
+  promised = goodwill(village, :brandt)
+  _ = say(edit village, "cancel well")
+  expect village.now.memory.grudge(:brandt, :newcomer, 2)?.stage == :lining
+  expect goodwill(village, :brandt) == promised  // Two promises end, and the Brandts are proud.
+}
+
+test "being let down fades after eight weeks, and help makes up for it sooner" {
+  var village = Village(1)
+  _ = say(edit village, "book well 2 wed garner holt; rest; cancel well; help holt")
+  expect village.now.memory.grudge(:holt, :newcomer, 3) is none
+  rest_until(edit village, 10)
+  expect say(edit village, "neighbors").contains("Goodwill 0: fair +1, let down in week 2 -1.")
+  expect not say(edit village, "rest; neighbors").contains("let down")
+}
+
+test "calling off the booked week frees the crew, and the neighbors' parties stay as announced" {
+  var village = Village(14)
+  _ = say(edit village, "book well 2 thu; rest")
+  announced = copy village.parties
+  expect village.now.answer(:dunmore, :newcomer, :thursday) is :no(:committed(_))
+  _ = say(edit village, "cancel well")
+  expect village.now.roster.commitment(:dunmore, :thursday) is none
+  expect village.now.roster.commitment(:garner, :thursday) is not none
+  expect village.parties == announced and not say(edit village, "week").contains("booked")
+  expect say(edit village, "rest").starts_with("From the village diary, week 2 Thu The Garners")
+}
+
+test "calling off another job leaves this week's party booked" {
+  var village = beloved(1)
+  _ = say(edit village, "rest; book well 3 mon; book hay 6 mon; rest; cancel hay")
+  expect say(edit village, "call well").contains("The shaft has struck water.")
 }

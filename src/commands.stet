@@ -13,6 +13,7 @@ pub type Command =
   | make(Tool)
   | rest
   | book(job: Job, week: Int, day: Day, named: List<Household>)
+  | cancel(Job)
   | ask(Job)
   | farm
   | neighbors
@@ -29,6 +30,7 @@ pub table Verb | usage: Str                    | meaning: Str {
   help         | "help NAME"                   | "join their party, or help with their chores"
   rest         | "rest"                        | "let the week go by"
   book         | "book JOB WEEK DAY [NAME...]" | "get a crew's word for a coming week"
+  cancel       | "cancel JOB"                  | "call off that job's booked parties"
   ask          | "ask JOB"                     | "find out who would come, and why not"
   farm         | "farm"                        | "see your farm, and what each stage needs"
   neighbors    | "neighbors"                   | "see their trades, their kin and their goodwill"
@@ -104,6 +106,7 @@ pub fn parse(line: Str) -> Command {
         and words.tools.is_empty()
         and words.pages is [:week(week)] =>
           :book(words.jobs[0], week, words.days[0], words.households)
+    :cancel if words.count() == words.jobs.size == 1 => :cancel(words.jobs[0])
     :rest if words.count() == 0 => :rest
     :ask if words.count() == words.jobs.size == 1 => :ask(words.jobs[0])
     :farm if words.count() == 0 => :farm
@@ -133,6 +136,8 @@ expect parse("call barn well") fails :misused(:call)
 expect parse("home holt") fails :misused(:home)
 expect parse("book well 2 wed") == :book(:well, 2, :wednesday, [])
 expect parse("boo the Holts on Sat, week 9, to hay") == :book(:hay, 9, :saturday, [:holt])
+expect parse("can the hay") == :cancel(:hay)
+expect parse("cancel hay 6") fails :misused(:cancel)
 
 test "a booking takes one job, one week and one day" {
   words = each(

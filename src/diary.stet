@@ -20,6 +20,7 @@ pub type Event =
   | rested
   | spoiled(farm: Household, job: Job)
   | booked(Booking)
+  | called_off(booking: Booking, let_down: List<Household>)
 
 // An entry with no day is about the week as a whole.
 pub data Entry { week: Week, day: Day?, event: Event }
@@ -45,7 +46,8 @@ pub fn Event.involves(self, household: Household) -> Bool {
     :spoiled(farm, _) => farm == household
     :helped(other, _) | :remembered(other, _, _) | :lent(_, other, _) | :returned(_, other) =>
       household == other or household == :newcomer
-    :booked(booking) => household == :newcomer or booking.has_promise_from(household)
+    :booked(booking) | :called_off(booking, _) =>
+      household == :newcomer or booking.has_promise_from(household)
     :lesson(_, _) | :made(_) | :rested => household == :newcomer
   }
 }

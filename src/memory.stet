@@ -10,8 +10,9 @@ pub const weeks_company_lasts = 6
 // All that one household has done for another, and the latest occasion.
 pub data Help { favors: Size, week: Week, task: Task }
 
-// A work party that someone stayed away from.
-pub data Absence { week: Week, stage: Stage }
+// A work party that someone stayed away from. Calling off a booked one counts the same, against the
+// player.
+pub data Absence { week: Week, stage: Stage, is_letdown: Bool = false }
 
 pub type Memory {
   help: Map<(Household, Household), Help>,         // by giver and receiver

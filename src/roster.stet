@@ -55,6 +55,9 @@ pub fn Roster.assign(edit self, shift: Shift) {
   if not @book(shift) { panic("only someone who is free that day is given work") }
 }
 
+// Frees all who were to work at this farm.
+pub fn Roster.release(edit self, farm: Household) { @shifts.retain(shift => shift.farm != farm) }
+
 // A household goes to one place in a day, so any member's shift commits them all.
 pub fn Roster.commitment(self, household: Household, day: Day) -> Shift? {
   claim (result is none)

@@ -91,7 +91,8 @@ fn household(village: Village, neighbor: Household) -> Text {
   if scales.company > 0 { parts.push("worked beside you lately +{scales.company}") }
   if scales.promises > 0 { parts.push("promised to come -{scales.promises}") }
   if now.memory.grudge(neighbor, :newcomer, now.week) is some(absence) {
-    parts.push("missed you in week {absence.week} -{scales.grudge}")
+    slight = if absence.is_letdown { "let down" } else { "missed you" }
+    parts.push("{slight} in week {absence.week} -{scales.grudge}")
   }
 
   chore = if now.chores.get(neighbor) is some(current) {

@@ -65,7 +65,8 @@ fn is_dealing(event: Event, neighbor: Household) -> Bool {
       [Household.newcomer, neighbor].all(one => one == host or absentees.has(one))
     :helped(other, _) | :remembered(other, _, _) | :lent(_, other, _) | :returned(_, other) =>
       other == neighbor
-    :booked(booking) => booking.crew.any(shift => shift.person.household == neighbor)
+    :booked(booking) | :called_off(booking, _) =>
+      booking.crew.any(shift => shift.person.household == neighbor)
     :lesson(_, _) | :made(_) | :rested | :spoiled(_, _) => false
   }
 }

@@ -44,8 +44,14 @@ pub fn respond(edit village: Village, line: Str) -> Response {
     if is_looking_around(command) { identical(village, old village) }
   }
 
-  // Nor does any other line, unless it takes just one week and is answered with that week's diary.
-  claim identical(village, old village)
+  // Booking and calling off take no time.
+  spec is_planning = commands.parse(line) returns plan and plan is :book(_, _, _, _) | :cancel(_)
+  claim if is_planning { village.week() == (old village).week() }
+
+  // Any other line changes nothing, unless it takes just one week and is answered with that week's
+  // diary.
+  claim is_planning
+    or identical(village, old village)
     or (village.week() == (old village).week() + 1
       and result.text.starts_with("\nFrom the village diary"))
 
@@ -84,6 +90,7 @@ fn obey(edit village: Village, command: Command) -> Text {
     :make(tool) => take_turn(edit village, :make(tool))
     :rest => take_turn(edit village, :rest)
     :book(job, week, day, named) => book_party(edit village, job, week, day, commands.asked(named))
+    :cancel(job) => call_off(edit village, job)
     :ask(job) => screens.soundings(village, village.unbooked_stage(job))
     :farm => screens.homestead(village)
     :neighbors => screens.households(village)
@@ -155,6 +162,12 @@ fn book_party(edit village: Village, job: Job, week: Int, day: Day, asked: [Hous
   }
 
   paragraph("", wording.sentence(:booked(booking), false))
+}
+
+fn call_off(edit village: Village, job: Job) -> Text {
+  known = village.diary.size
+  village.cancel(job)
+  village.diary[known..].map(entry => paragraph("", wording.sentence(entry.event, false))).join("")
 }
 
 // Only the parties that the player was at are told in full.

@@ -43,6 +43,7 @@ pub type Obstacle =
   | not_after(Week)
   | all_booked(Job)
   | too_late_to_stack
+  | nothing_booked(Job)
 
 // A booking that too few would promise to come to.
 pub data ShortCrew { party: Party }
@@ -184,6 +185,21 @@ pub fn Village.book(edit self, job: Job, week: Int, day: Day, asked: [Household]
   @now.bookings.push(booking)
   @note(none, :booked(booking))
   booking
+}
+
+// Calls off all of the job's bookings, which takes no time. Fails with an Obstacle.
+pub fn Village.cancel(edit self, job: Job) {
+  booked = @bookings_for(job)
+  if booked.is_empty() { fail Obstacle.nothing_booked(job) }
+
+  @now.bookings.retain(booking => booking.stage.job != job)
+  if booked.any(booking => booking.week == @now.week) { @now.roster.release(:newcomer) }
+  for booking in booked {
+    let_down = booking.let_down_in(@now.week)
+    absence = Absence { week: @now.week, stage: booking.stage, is_letdown: true }
+    for guest in let_down { @now.memory.record_absence(guest, :newcomer, absence) }
+    @note(none, :called_off(booking, let_down))
+  }
 }
 
 // Whether each household in this crew, apart from the hosts, has gained a favor with them.

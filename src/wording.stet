@@ -66,6 +66,8 @@ pub fn refusal(guest: Household, reason: Refusal) -> Text {
           "That's {given.favors} favors to your {returned}."
         }
     }
+    :absence(absence) if absence.is_letdown =>
+      "You called us off in week {absence.week}, when we'd promised to {absence.stage.task}."
     :absence(absence) =>
       "Where were you in week {absence.week}, when we had to {absence.stage.task}?"
     :promised(week) => "We've already promised you a day in week {week}."
@@ -129,6 +131,10 @@ pub fn sentence(event: Event, is_brief: Bool) -> Text {
       "{capitalized(possessive(farm))} {job.noun} was left too long, and has spoiled."
     :booked(booking) =>
       "You booked {date(booking)} to {booking.stage.task}, with {names(booking.guests())}."
+    :called_off(
+      booking, let_down,
+    ) => "You called off {date(booking)}, the day to {booking.stage.task}."
+      + if let_down.is_empty() { "" } else { " {capitalized(names(let_down))} are let down." }
   }
 }
 
