@@ -86,3 +86,68 @@ test "an absence isn't shown under a party that the player was at" with scenario
     expect page.contains("Thu The Fairleys noticed that you stayed away")
   })
 }
+
+// Whole games, each with exactly what it prints.
+const games = embed "games/"
+
+fn check_game(name: Str, seed: Int, lines: Str) {
+  (_, printed) =
+    games.first_where(game => game.0 == "{name}.txt") else panic("there's no such game")
+  with_game(() => {
+    result = run_command("--seed {seed}", input: "{lines.replace("; ", "\n")}\n")
+    expect result.exit_code == 0 and result.stderr == ""
+    expect result.stdout == printed.utf8_lossy()
+  })
+}
+
+test "a booking is shown, keeps its week and is held" with scenarios {
+  check_game(
+    "held",
+    1,
+    "book well 2 wed; week; neighbors; call well; ask well; rest; help holt; call well wed; call well; diary 1",
+  )
+}
+
+test "mowing and stacking are both booked in spring" with scenarios {
+  check_game(
+    "hay",
+    6,
+    "rest; book hay 6 tue; rest; book hay 7 wed; rest; rest; rest; call hay; call hay",
+  )
+}
+
+test "a booking is turned down with the reason" with scenarios {
+  check_game(
+    "turned_down",
+    1,
+    "book well 1 mon; book well 6 mon; book well mon; book field 2 mon; book hay 5 mon; book wheat 2 mon; cancel well; book well 3 mon; book well 3 tue; book well 2 tue; diary 1",
+  )
+}
+
+test "a short crew books nothing, and each refusal is heard" with scenarios {
+  check_game(
+    "short",
+    28,
+    "book well 2 wed brandt corrigan; book well 3 wed brandt corrigan; book well 4 thu brandt corrigan garner",
+  )
+}
+
+test "a promise outweighs a chore and a neighbor" with scenarios {
+  check_game("despite_a_chore", 14, "book well 2 thu; rest; call well; diary")
+}
+
+test "calling off at once costs nothing" with scenarios {
+  check_game(
+    "called_off_at_once",
+    1,
+    "book well 2 wed; book well 4 sat; cancel well; neighbors; diary 1",
+  )
+}
+
+test "calling off later lets the crew down" with scenarios {
+  check_game(
+    "let_down",
+    1,
+    "book well 2 wed garner holt; rest; cancel well; neighbors; ask well; help holt; neighbors; diary garner",
+  )
+}
