@@ -1,9 +1,10 @@
 // Checks whole games against the rules, by keeping separate books from the diary alone.
+import ./bookings { Booking }
 import ./calendar { Day }
 import ./diary { Entry, Event }
 import ./jobs { Job, Stage }
 import ./memory { Absence, Help }
-import ./party { Party }
+import ./party { Party, crew_exists }
 import ./people { Household, Person, Skill }
 import ./roster { Task }
 import ./village { Village }
@@ -13,6 +14,9 @@ pub type Books {
   absences: Map<(Household, Household), Absence> = Map(),  // by host and absentee
   built: Map<Household, Set<Stage>>,
   lessons: List<Skill> = [],
+  booked: List<Booking> = [],
+  // when the neighbors asked, even if since called off
+  promised_this_week: List<roster.Shift> = [],
 }
 
 // The neighbors' farms as they stand in week 1 are all that the diary doesn't tell.
@@ -131,13 +135,14 @@ fn Books.has_full_crew(self, party: Party) -> Bool {
 }
 
 // The entry agrees with itself: those who turned up were willing, and what's missing is the rest.
-fn check_attendance(party: Party, day: Day?) {
+fn Books.check_attendance(self, party: Party, day: Day?) {
   expect day == party.day
   for shift in party.crew {
     household = shift.person.household
     expect shift.day == party.day and shift.farm == party.host and shift.task == :stage(party.stage)
     expect household == party.host
       or household == :newcomer
+      or @booked.any(booking => booking.crew.has(shift))
       or party.replies.any(reply => reply.household == household and reply.answer is :yes(_))
   }
 
@@ -239,6 +244,11 @@ fn Books.check_refusals(self, party: Party, entries: [Entry], before: Village) {
         if day_chore_ended(guest, entries) is some(ended) { expect Int(party.day) <= Int(ended) }
         expect not all.any(other => other.day == party.day and has_sent_someone(other, guest))
       }
+      :committed(shift) if shift.farm == :newcomer => {
+        expect @promised_this_week.has(shift)
+          and shift.person.household == guest
+          and shift.day == party.day
+      }
       :committed(shift) => {
         expect shift.person.household == guest and all.any(other => {
           other.host == shift.farm
@@ -253,7 +263,9 @@ fn Books.check_refusals(self, party: Party, entries: [Entry], before: Village) {
         expect given.favors > returned == @given(party.host, guest)
       }
       :absence(absence) => { expect @held(guest, party.host, before.week()) == absence }
-      :promised(_) => panic("no audited game books yet")
+      :promised(week) => {
+        expect party.host == :newcomer and @weeks_promised(guest).min() == week
+      }
     }
   }
 }
@@ -324,6 +336,108 @@ fn Books.enter(edit self, entry: Entry, entries: [Entry]) {
   }
 }
 
+fn Books.weeks_promised(self, household: Household) -> List<Int> {
+  @booked
+    .filter(booking => booking.crew.any(shift => shift.person.household == household))
+    .map(booking => Int(booking.week))
+}
+
+// A booked week has its party, with just the crew that promised, and the stage gets built.
+fn Books.check_promises_kept(self, week: Int, entries: [Entry]) {
+  booking = @booked.first_where(each_booking => each_booking.week == week) else return
+  :work(party, is_built) = players_deed(entries) else panic("a booked week went to something else")
+  expect is_built and party.replies.is_empty()
+  expect (party.host, party.stage, party.day) == (:newcomer, booking.stage, booking.day)
+  expect party.crew == booking.crew
+  for other in parties_in(entries).filter(each_party => each_party.host != :newcomer) {
+    expect other.day != party.day
+      or party.crew.all(shift => not has_sent_someone(other, shift.person.household))
+  }
+}
+
+// The stage that the rules would let the player book, if a crew will promise.
+fn Books.bookable(self, job: Job, week: Int, now: Int) -> Stage? {
+  if not now + 1 <= week <= now + 4 or job is :roof | :wall | :wood { return none }
+  if @booked.any(other => other.week == week or (other.stage.job == job and other.week > week)) {
+    return none
+  }
+
+  done = @built[:newcomer]
+  if (job == :wheat and not done.has(:stumps)) or (job == :house and not done.has(:windlass)) {
+    return none
+  }
+
+  stage = try job.stages()
+    .first_where(next => not done.has(next) and @booked.all(other => other.stage != next))
+  is_open = jobs.is_open(stage.window, calendar.season_of(week))
+  if stage.is_solo() or not is_open or (stage == :mow and week % 20 == 10) { none } else { stage }
+}
+
+// Whether the household's goodwill today is more than any chore that it will still have then.
+fn would_promise(village: Village, guest: Household, week: Int, day: Day) -> Bool {
+  urgency = if village.now.chores.get(guest) is some(chore)
+      and chore.last_week >= week
+      and chore.falls_on(day) {
+    chore.trouble.urgency
+  } else {
+    0
+  }
+
+  village.now.weigh(guest, :newcomer, none).total() > urgency
+}
+
+// Checks a `book` that took the village from `before` to `after`.
+pub fn Books.check_booking(
+  edit self,
+  before: Village,
+  after: Village,
+  job: Job,
+  week: Int,
+  day: Day,
+  asked: [Household],
+) {
+  entries = after.diary[before.diary.size..]
+  willing = asked.filter(guest => would_promise(before, guest, week, day))
+  able = willing.flat_map(guest => guest.members())
+  if @bookable(job, week, before.week()) is some(stage)
+      and crew_exists(stage, able, before.trades.learned()) {
+    [Entry { week: made_in, day: none, event: :booked(booking) }] =
+      entries else panic("nothing was booked")
+    expect made_in == booking.made_in == before.week()
+    expect (booking.stage, booking.week, booking.day) == (stage, week, day)
+    expect booking.crew.all(shift => shift.person == :you or able.has(shift.person))
+    @booked.push(booking)
+  } else {
+    expect entries.is_empty()
+  }
+
+  expect after.now.roster.shifts == before.now.roster.shifts and after.parties == before.parties
+  @check_memory(after)
+}
+
+// Checks a `cancel` that took the village from `before` to `after`.
+pub fn Books.check_calling_off(edit self, before: Village, after: Village, job: Job) {
+  week = before.week()
+  var expected = List<Entry>(), shifts = copy before.now.roster.shifts
+  for booking in @booked.filter(other => other.stage.job == job).sorted_by(other => other.week) {
+    let_down = people.neighbors.filter(neighbor => {
+      booking.made_in < week and booking.crew.any(shift => shift.person.household == neighbor)
+    })
+
+    for guest in let_down {
+      @absences[(guest, :newcomer)] = Absence { week, stage: booking.stage, is_letdown: true }
+    }
+
+    if booking.week == week { shifts.retain(shift => not booking.crew.has(shift)) }
+    expected.push(Entry { week, day: none, event: :called_off(booking, let_down) })
+  }
+
+  @booked.retain(booking => booking.stage.job != job)
+  expect after.diary[before.diary.size..] == expected
+  expect after.now.roster.shifts == shifts and after.parties == before.parties
+  @check_memory(after)
+}
+
 // Checks the week that took the village from `before` to `after`.
 pub fn Books.check_week(edit self, before: Village, after: Village) {
   entries = after.diary[before.diary.size..]
@@ -332,6 +446,7 @@ pub fn Books.check_week(edit self, before: Village, after: Village) {
   expect after.week() == before.week() + 1 and after.diary[..before.diary.size] == before.diary
   expect entries.filter_map(entry => entry.day.map(day => Int(day))).is_sorted()
   check_announcements(before.parties, parties)
+  @check_promises_kept(before.week(), entries)
   @check_thanks(entries)
   @check_lessons(entries)
   check_returns(entries, before)
@@ -340,12 +455,15 @@ pub fn Books.check_week(edit self, before: Village, after: Village) {
     check_home_help(entry, before, after)
     :work(party, is_built) = entry.event else continue
     expect is_built == @has_full_crew(party)
-    check_attendance(party, entry.day)
+    @check_attendance(party, entry.day)
     @check_refusals(party, entries, before)
     @check_absences(party, parties, entries)
   }
 
   for entry in entries { @enter(entry, entries) }
+  @booked.retain(booking => booking.week > before.week())
+  @promised_this_week =
+    @booked.filter(booking => booking.week == after.week()).flat_map(booking => booking.crew)
   if before.week() % 20 == 0 { @begin_year() }
   for owner in Household.all {
     expect Job.all.all(job => not @is_spoiled(owner, job, before.week()))
@@ -360,6 +478,11 @@ pub fn Books.check_week(edit self, before: Village, after: Village) {
 
 // The households remember just what the diary says, so a refusal has nothing else to cite.
 fn Books.check_memory(self, village: Village) {
+  expect village.now.bookings == @booked
+  for neighbor in people.neighbors {
+    expect village.now.weigh(neighbor, :newcomer, none).promises == @weeks_promised(neighbor).size
+  }
+
   for one in Household.all {
     for other in Household.all {
       expect village.now.memory.help_from(one, other) == @help.get((one, other))

@@ -35,7 +35,7 @@ test "a household that pleads a chore stays at it" {
 }
 
 // A crew exists if there are enough people, and enough of each trade, with the player in one role.
-fn crew_exists(stage: Stage, willing: [Person], learned: [Skill]) -> Bool {
+pub fn crew_exists(stage: Stage, willing: [Person], learned: [Skill]) -> Bool {
   trades = Skill.all.filter(role => role != :hand)
   short = trades.flat_map(trade => {
     List.filled(max(stage.needs(trade) - willing.count(person => person.trade == trade), 0), trade)

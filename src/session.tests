@@ -1,3 +1,4 @@
+import random
 import ./audit { Books }
 import ./diary { Event }
 import ./player
@@ -39,11 +40,15 @@ test "a strange word can't send codes to the terminal" {
   expect not respond(edit village, "call \u{1b}[2J").text.contains("\u{1b}")
 }
 
+type WeeksAhead = Int where 0 <= it <= 5
+
 type Typed =
   | home(Job)
   | make(Tool)
   | lend(Tool, Household)
   | call(Job, Day, List<Household>)
+  | book(Job, WeeksAhead, Day, List<Household>)
+  | cancel(Job)
   | help(Household)
   | rest
   | sensible
@@ -55,14 +60,17 @@ fn Typed.line(self, village: Village) -> Text {
     :lend(tool, neighbor) => "lend {tool.name} {neighbor.name}"
     :call(job, day, asked) =>
       "call {job.name} {day.name} {asked.map(neighbor => neighbor.name).join(" ")}"
+    :book(job, ahead, day, asked) => "book {job.name} {village.week() + ahead} {day.name} {asked.map(neighbor => neighbor.name).join(" ")}"
+    :cancel(job) => "cancel {job.name}"
     :help(neighbor) => "help {neighbor.name}"
     :rest => "rest"
     :sensible => player.next_line(village)
   }
 }
 
-fn is_record_of(command: Command, deed: Event) -> Bool {
+fn is_record_of(command: Command, deed: Event, is_booked: Bool) -> Bool {
   match (command, deed) {
+    (_, :work(party, _)) if is_booked => command == :call(party.stage.job, none, [])
     (:home(job), :work(party, _)) =>
       party.host == :newcomer and party.stage.is_solo() and (job is none or job == party.stage.job)
     (:call(job, day, named), :work(party, _)) => party.host == :newcomer
@@ -94,13 +102,19 @@ fn audited_turn(edit village: Village, edit books: Books, line: Str) {
   before = copy village
   response = respond(edit village, line)
   expect response.text.lines().all(printed => printed.size <= 80)
-  if village.week() == before.week() {
+  command = commands.parse(line) catch _ { Command.board }
+  if command is :book(job, week, day, named) {
+    books.check_booking(before, village, job, week, day, commands.asked(named))
+  } else if command is :cancel(job) {
+    books.check_calling_off(before, village, job)
+  } else if village.week() == before.week() {
     expect village.diary.size == before.diary.size
       and village.now.roster.shifts == before.now.roster.shifts
   } else {
     books.check_week(before, village)
     entries = village.diary[before.diary.size..]
-    expect is_record_of(commands.parse(line), audit.players_deed(entries))
+    is_booked = before.now.bookings.any(booking => booking.week == before.week())
+    expect is_record_of(command, audit.players_deed(entries), is_booked)
     check_news(response.text, before.week(), entries)
   }
 }
@@ -113,6 +127,32 @@ test "any game keeps the rules, and can still be finished" (seed: u16, start: Li
   deadline = village.week() + 100
   while not village.is_won() {
     expect village.week() < deadline
+    audited_turn(edit village, edit books, player.next_line(village))
+  }
+}
+
+// Generated lines seldom make a booking that stands, so this player tries several each week.
+test "a game full of bookings and callings off keeps the rules, and can still be finished" (
+  seed: u16,
+) {
+  set_time_limit(120s)
+  var village = Village(seed), books = Books.new(village), rng = random.new(seed)
+  while village.week() <= 45 and not village.is_won() {
+    job = jobs.farm_jobs[rng.below(jobs.farm_jobs.size)]
+    day = Day.all[rng.below(Day.all.size)]
+    typed: Typed = match rng.below(20) {
+      0..=12 => :book(job, rng.between(1, 4), day, [])
+      13 | 14 => :cancel(job)
+      15 => :call(job, day, [])
+      else => :sensible
+    }
+
+    audited_turn(edit village, edit books, typed.line(village))
+  }
+
+  expect village.diary.any(entry => entry.event is :booked(_))
+  while not village.is_won() {
+    expect village.week() < 145
     audited_turn(edit village, edit books, player.next_line(village))
   }
 }
