@@ -11,6 +11,18 @@ pub const most_weeks_ahead = 4
 // The crew includes the player.
 pub data Booking { week: Week, day: Day, stage: Stage, crew: List<Shift>, made_in: Week }
 
+// It was made ahead of its week, and names each person once, for this work at the player's farm.
+pub spec fn Booking.is_sound(self) -> Bool {
+  @made_in < @week
+    and @crew.all_distinct(shift => shift.person)
+    and every shift in @crew { shift.is_at(:newcomer, @stage, @day) }
+}
+
+// Whether everyone who has promised is on the roster.
+pub spec fn Booking.is_on(self, roster: Roster) -> Bool {
+  every shift in @crew { shift.person == :you or roster.shifts.has(shift) }
+}
+
 pub fn Booking.has_promise_from(self, household: Household) -> Bool {
   household != :newcomer and @crew.any(shift => shift.person.household == household)
 }
@@ -22,8 +34,14 @@ pub fn Booking.guests(self) -> List<Household> {
 
 // A new week's roster, with all of the crew but the player, whose move is still to come.
 pub fn Booking.roster(self) -> Roster {
+  proved require @is_sound()
+  claim @is_on(result) and result.leaves_player_free()
+
   var roster = Roster.new()
-  for shift in @crew {
+  for at, shift in @crew {
+    invariant every other in roster.shifts { other.person != :you and @crew[..at].has(other) }
+    invariant every other in @crew[..at] { other.person == :you or roster.shifts.has(other) }
+
     if shift.person != :you { roster.assign(shift) }
   }
 
@@ -32,7 +50,9 @@ pub fn Booking.roster(self) -> Roster {
 
 // Puts the player on the roster beside the crew. Nobody is asked again, so there are no replies.
 pub fn Booking.hold(self, edit roster: Roster) -> Party {
-  proved require roster.leaves_player_free()
+  proved require roster.leaves_player_free() and @is_sound() and @is_on(roster)
+  claim result.host == :newcomer and result.crew == @crew
+  claim every shift in @crew { roster.shifts.has(shift) }
 
   roster.assign(
     @crew.first_where(shift => shift.person == :you) else panic("a host is in the crew")

@@ -228,6 +228,9 @@ pub fn Party.book(self, edit roster: Roster) {
       or @replies.any(reply => reply.household == shift.person.household)
   }
 
+  // It gives no work to a household that already had some that day.
+  claim roster.builds_on(old roster)
+
   for at, shift in @crew {
     invariant roster.shifts == (old roster).shifts + @crew[..at]
 
@@ -235,6 +238,7 @@ pub fn Party.book(self, edit roster: Roster) {
   }
 
   for at, reply in @replies {
+    invariant roster.builds_on(old roster)
     invariant every shift in roster.shifts {
       (old roster).shifts.has(shift)
         or @crew.has(shift)
@@ -250,13 +254,13 @@ fn keep_home(edit roster: Roster, household: Household, day: Day, trouble: Troub
   proved require roster.has_none_of(household, day)
   claim (old roster).shifts.is_prefix_of(roster.shifts)
   claim every shift in roster.shifts {
-    (old roster).shifts.has(shift) or shift.person.household == household
+    (old roster).shifts.has(shift) or (shift.person.household == household and shift.day == day)
   }
 
   members = household.members()
   for at, person in members {
     invariant every shift in roster.shifts {
-      (old roster).shifts.has(shift) or members[..at].has(shift.person)
+      (old roster).shifts.has(shift) or (members[..at].has(shift.person) and shift.day == day)
     }
 
     roster.assign(Shift { person, day, farm: household, task: :chore(trouble) })

@@ -40,6 +40,9 @@ fn wishes(farm: Farm, week: Week, edit rng: Rng) -> List<Wish> {
 pub fn announce(edit now: Situation, farms: Map<Household, Farm>, edit rng: Rng) -> List<Party> {
   claim if (old now).roster.leaves_player_free() { now.roster.leaves_player_free() }
 
+  // Whoever already has work on a day keeps it, and nobody in their household is given more.
+  claim now.roster.builds_on(old now.roster)
+
   var all = List<Wish>()
   for _, farm in farms {
     if farm.owner != :newcomer and not now.chores.has(farm.owner) {
@@ -50,6 +53,7 @@ pub fn announce(edit now: Situation, farms: Map<Household, Farm>, edit rng: Rng)
   var parties = List<Party>()
   for wish in all.sorted_by(each_wish => -each_wish.priority) {
     invariant if (old now).roster.leaves_player_free() { now.roster.leaves_player_free() }
+    invariant now.roster.builds_on(old now.roster)
 
     if parties.size == parties_a_week(calendar.season_of(now.week)) { break }
     if parties.any(party => party.host == wish.host) { continue }

@@ -37,6 +37,13 @@ pub spec fn Roster.leaves_player_free(self) -> Bool {
   every shift in @shifts { shift.person != :you }
 }
 
+// Whether it has all the earlier shifts, and adds none for a household that had one that day.
+pub spec fn Roster.builds_on(self, earlier: Roster) -> Bool {
+  every shift in earlier.shifts { @shifts.has(shift) } and every shift in @shifts {
+    earlier.shifts.has(shift) or earlier.has_none_of(shift.person.household, shift.day)
+  }
+}
+
 // Returns false if that person already has work on that day.
 pub fn Roster.book(edit self, shift: Shift) -> Bool {
   claim result == (old self).is_free(shift.person, shift.day)

@@ -61,6 +61,10 @@ pub type Village {
   // on a copy.
   claim @now.roster.leaves_player_free()
 
+  // Those who have promised a day in this week are on the roster, and no promise is left over from
+  // an earlier one.
+  claim @now.has_sound_bookings()
+
   // Help is never forgotten.
   claim every method { @now.memory.keeps_all_help((old self).now.memory) }
 
@@ -170,8 +174,28 @@ fn Village.stage_to_book(self, job: Job, week: Week) -> Stage {
   stage
 }
 
+// Whether all is the same, apart from the bookings and the diary.
+spec fn Village.differs_only_in_bookings(self, other: Village) -> Bool {
+  identical(Situation { ..@now, bookings: other.now.bookings }, other.now)
+    and identical(@parties, other.parties)
+    and identical(@trades, other.trades)
+    and identical(@shed, other.shed)
+    and identical(@farms, other.farms)
+    and identical(@rng, other.rng)
+}
+
 // Gets a crew's word for a coming week, which takes no time. Fails with an Obstacle or a ShortCrew.
 pub fn Village.book(edit self, job: Job, week: Int, day: Day, asked: [Household]) -> Booking {
+  // A booking that's turned down changes nothing, and one that's made adds just itself.
+  claim if fails { identical(self, old self) }
+  claim if succeeds {
+    @now.bookings == old @now.bookings + [result] and @differs_only_in_bookings(old self)
+  }
+
+  claim if succeeds {
+    result.made_in == @now.week and result.week == week and 1 <= week - @now.week <= 4
+  }
+
   if week <= @now.week or week - @now.week > bookings.most_weeks_ahead {
     fail Obstacle.out_of_reach
   }
@@ -189,15 +213,42 @@ pub fn Village.book(edit self, job: Job, week: Int, day: Day, asked: [Household]
 
 // Calls off all of the job's bookings, which takes no time. Fails with an Obstacle.
 pub fn Village.cancel(edit self, job: Job) {
+  // All of the job's promises end, and no other does.
+  claim fails == (old @now.bookings).all(booking => booking.stage.job != job)
+  claim if fails { identical(self, old self) }
+  claim if succeeds {
+    @now.bookings == (old @now.bookings).filter(booking => booking.stage.job != job)
+  }
+
+  claim @now.week == old @now.week and identical(@parties, old @parties)
+
+  // Bookings that were made this week cost nothing to call off.
+  claim if (old @now.bookings).all(
+    booking => booking.stage.job != job or booking.made_in == @now.week
+  ) {
+    @differs_only_in_bookings(old self)
+  }
+
   booked = @bookings_for(job)
   if booked.is_empty() { fail Obstacle.nothing_booked(job) }
 
   @now.bookings.retain(booking => booking.stage.job != job)
   if booked.any(booking => booking.week == @now.week) { @now.roster.release(:newcomer) }
   for booking in booked {
+    invariant if booked.all(other => other.made_in == @now.week) {
+      identical(@now.memory, old @now.memory)
+    }
+
     let_down = booking.let_down_in(@now.week)
     absence = Absence { week: @now.week, stage: booking.stage, is_letdown: true }
-    for guest in let_down { @now.memory.record_absence(guest, :newcomer, absence) }
+    for guest in let_down {
+      invariant if booked.all(other => other.made_in == @now.week) {
+        identical(@now.memory, old @now.memory)
+      }
+
+      @now.memory.record_absence(guest, :newcomer, absence)
+    }
+
     @note(none, :called_off(booking, let_down))
   }
 }
@@ -221,6 +272,11 @@ pub fn Village.play(edit self, move: Move) {
   claim if is_booked { succeeds == (move == :hold_booking) }
   claim if not is_booked and move is :rest | :help(_) { succeeds }
 
+  // The week's promises end with it, and the later ones stand.
+  claim if succeeds {
+    @now.bookings == (old @now.bookings).filter(booking => booking.week != old @now.week)
+  }
+
   // All of the week's help is remembered: the neighbors' for each other, theirs for the player, and
   // the player's for them.
   spec earlier = old @now.memory
@@ -230,6 +286,16 @@ pub fn Village.play(edit self, move: Move) {
 
   claim if succeeds and move is :work(job, day, asked) {
     has_credited(@now.memory, earlier, (old self).sound_out((old self).open_stage(job), day, asked))
+  }
+
+  claim if succeeds {
+    every booking in old @now.bookings {
+      booking.week != old @now.week or every shift in booking.crew {
+        shift.person == :you
+          or @now.memory.favors(shift.person.household, :newcomer)
+            > earlier.favors(shift.person.household, :newcomer)
+      }
+    }
   }
 
   claim if succeeds and move is :help(neighbor) | :lend(_, neighbor) {
@@ -247,11 +313,21 @@ pub fn Village.play(edit self, move: Move) {
 // Returns the week's parties, with the player's part in them. Fails with an Obstacle.
 fn Village.make_move(edit self, move: Move, edit roster: Roster) -> List<Party> {
   proved require identical(roster, @now.roster)
+  claim @now.week == old @now.week and identical(@now.bookings, old @now.bookings)
 
   // Nobody is dropped from the neighbors' parties.
   claim if succeeds {
     result.size >= (old @parties).size and every at, party in old @parties {
       result[at].host == party.host and every shift in party.crew { result[at].crew.has(shift) }
+    }
+  }
+
+  // A booked week has its party, and all of its crew are on the roster.
+  claim if succeeds {
+    every booking in old @now.bookings {
+      booking.week != old @now.week
+        or (booking.crew.all(shift => roster.shifts.has(shift))
+          and result.any(party => party.host == :newcomer and party.crew == booking.crew))
     }
   }
 
@@ -296,7 +372,8 @@ fn Village.make_move(edit self, move: Move, edit roster: Roster) -> List<Party> 
 
 // `known` is how many entries the diary had when the week began.
 fn Village.end_week(edit self, known: Size) {
-  claim identical(@now.memory, old @now.memory)
+  claim identical(@now.memory, old @now.memory) and @now.week == old @now.week + 1
+  claim @now.bookings == (old @now.bookings).filter(booking => booking.week != old @now.week)
 
   @spoil_crops()
   @take_back_tools()
