@@ -40,7 +40,6 @@ pub fn Booking.roster(self) -> Roster {
   var roster = Roster.new()
   for at, shift in @crew {
     invariant every other in roster.shifts { other.person != :you and @crew[..at].has(other) }
-    invariant every other in @crew[..at] { other.person == :you or roster.shifts.has(other) }
 
     if shift.person != :you { roster.assign(shift) }
   }

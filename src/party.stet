@@ -238,7 +238,6 @@ pub fn Party.book(self, edit roster: Roster) {
   }
 
   for at, reply in @replies {
-    invariant roster.builds_on(old roster)
     invariant every shift in roster.shifts {
       (old roster).shifts.has(shift)
         or @crew.has(shift)

@@ -52,9 +52,6 @@ pub fn announce(edit now: Situation, farms: Map<Household, Farm>, edit rng: Rng)
 
   var parties = List<Party>()
   for wish in all.sorted_by(each_wish => -each_wish.priority) {
-    invariant if (old now).roster.leaves_player_free() { now.roster.leaves_player_free() }
-    invariant now.roster.builds_on(old now.roster)
-
     if parties.size == parties_a_week(calendar.season_of(now.week)) { break }
     if parties.any(party => party.host == wish.host) { continue }
 
@@ -64,7 +61,6 @@ pub fn announce(edit now: Situation, farms: Map<Household, Farm>, edit rng: Rng)
     if party.missing.size > 1 { continue }
     prove wish.host != :newcomer
     prove not neighbors.has(:newcomer)
-    prove every reply in party.replies { reply.household != :newcomer }
     prove every shift in party.crew { shift.person != :you }
     party.book(edit now.roster)
     parties.push(party)

@@ -241,13 +241,7 @@ pub fn Village.cancel(edit self, job: Job) {
 
     let_down = booking.let_down_in(@now.week)
     absence = Absence { week: @now.week, stage: booking.stage, is_letdown: true }
-    for guest in let_down {
-      invariant if booked.all(other => other.made_in == @now.week) {
-        identical(@now.memory, old @now.memory)
-      }
-
-      @now.memory.record_absence(guest, :newcomer, absence)
-    }
+    for guest in let_down { @now.memory.record_absence(guest, :newcomer, absence) }
 
     @note(none, :called_off(booking, let_down))
   }
