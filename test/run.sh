@@ -1,5 +1,5 @@
 #!/bin/sh
-# Plays the built game, $PROGRAM: one whole game, and then a very long and idle one.
+# Plays the built game, $PROGRAM: one whole game, and then some very long ones.
 set -eu
 
 tr ',' '\n' > moves <<END
@@ -24,6 +24,13 @@ cmp first second
 # A thousand years of resting, and then the whole diary.
 { yes rest | head -n 20000; echo 'diary all'; } | "$PROGRAM" --seed 2 > long
 grep -q '^Week 20000, winter of year 1000' long
+
+# A hundred years of booking the well and calling it off, a week later or at once.
+awk 'BEGIN { for (week = 1; week <= 2000; week++)
+  printf "cancel well\nbook well %d mon\ncancel well\nbook well %d sat\nhelp garner\n", week + 4, week + 1
+  print "diary all" }' | "$PROGRAM" --seed 2 > fickle
+grep -q '^Week 2000, winter of year 100' fickle
+grep -q '^You called off Sat of week 1990, ' fickle
 
 # Bytes that aren't text, and a line of a megabyte, are only mistakes.
 { printf 'call \377\376\n'; head -c 1000000 /dev/zero | tr '\0' x; printf '\nrest'; } | "$PROGRAM" > odd
