@@ -13,7 +13,7 @@ Each week shows the neighbors' work parties, their urgent chores, and what could
 |-|-|
 | `home`, `home barn` | Do a stage that one person can do. |
 | `home ladder` | Make a tool: a ladder or a handcart. |
-| `call well` | Call a work party on the best day. If no day gives a full crew, you keep the week. |
+| `call well` | Call a work party on the best day. If no day gives a full crew, you keep the week. In the week that it's booked for, this holds the booked party. |
 | `call well wed brandt corrigan` | Name the day, to go ahead whatever happens, or the households to ask. |
 | `help holt` | Join their party, or else end their chore, or else do odd jobs. |
 | `lend saw eklund` | End a chore with the tool that it needs. |
@@ -21,6 +21,8 @@ Each week shows the neighbors' work parties, their urgent chores, and what could
 
 | These take no time | |
 |-|-|
+| `book hay 6 tue`, `book hay 6 tue holt garner` | Get a crew's word for the job's next unbooked stage, one to four weeks ahead. |
+| `cancel hay` | Call off all of that job's bookings. |
 | `ask well` | See who would come on each day, and why the others wouldn't. |
 | `neighbors` | See each household's trades, kin and goodwill. |
 | `farm` | See your farm, and the crew that each stage needs. |
@@ -29,24 +31,29 @@ Each week shows the neighbors' work parties, their urgent chores, and what could
 
 A household comes when its goodwill outweighs that day's chore, and each visit uses up a favor. So help before you need help, most of all those with rare trades. Turn up for those you owe, because they notice. Clear the field early, since wheat is only sown in spring.
 
+Book a crop ahead, so that you don't mow without knowing who'll stack. Those who promise will come whatever happens, but each promise takes 1 off their goodwill until then. A booked week can go to nothing else unless you cancel, and that lets the crew down, unless you booked in the same week.
+
 ## What's proved
 The numbers are those of the rules in NOTES.md.
 
 | Rule | Proved | Where the proof stops |
 |-|-|-|
-| 1 | A week's roster never has anyone in two places on one day, and no week ever tries to book someone twice. Booking a party puts its whole crew on the roster, and a household that's on it never says yes to another party that day. | That every party and visit in the diary was booked is only tested. |
+| 1 | A week's roster never has anyone in two places on one day, and no week ever tries to put someone on it twice. A party's whole crew goes on the roster, and a household that's on it never says yes to another party that day. | That every party and visit in the diary was on the roster is only tested. |
 | 2 | A day's work finishes a stage exactly when it's the next one and the roster has its whole crew there, each able to do their part. No farm has a later stage without the earlier ones, and you can't do a party's stage alone. A crew is gathered only from its hosts and those who said yes. | That each day's work is given the right farm, roster and learned trades is only tested. So is that a stage waits for its season. |
-| 3 | Each household that's asked to a party replies once. Every refusal has a reason, which is true of that household: work that it's booked for that day, its chore on that day, favors that the host hasn't returned, or an absence that it holds against the host. | "True" means by the household's memory and chores when it's asked. That those match what happened is only tested. |
+| 3 | Each household that's asked to a party replies once. Every refusal has a reason, which is true of that household: work that it has that day, its chore on that day, favors that the host hasn't returned, an absence or a letting down that it holds against the host, or the earliest week that it has promised you. | "True" means by the household's memory, chores and promises when it's asked. That those match what happened is only tested. |
 | 4 | No line that you type lowers anyone's count of favors. After each week, every household that worked at another's party has gained a favor there, and so have you wherever you helped or lent. Recording help adds just that many favors, adds at least as much to the receiver's goodwill, and lowers nobody's goodwill toward the giver. | How many favors a deed earns is only tested. So is that a whole week of helping never leaves you worse liked than a week of rest. |
 | 5 | A party's absentees are exactly those who said no (or you, who are always asked), owed the host a favor, and are at no work party on that day's roster. | Nothing about the diary's entries or its words is proved. |
-| 6 | A household that's free and owes six favors always says yes, and resting and helping are never turned down. | That a crew is then made of the willing, and that the farm can be finished, are only tested. |
-| 7 | A line that isn't understood, or that only looks around, changes nothing. Nor does any other line, unless it takes exactly one week and the reply starts with the diary's heading. | Which command a line stands for is only tested. |
+| 6 | A household that's free and owes six favors, and one more for each day that it has promised you, always says yes. Resting and helping are never turned down in a week with no booking, and a booking can always be called off. | That a crew is then made of the willing, and that the farm can be finished, are only tested. |
+| 7 | A line that isn't understood, or that only looks around, changes nothing. Booking and calling off never take the week. Any other line changes nothing, unless it takes exactly one week and the reply starts with the diary's heading. | Which command a line stands for is only tested. |
+| 8 | In a booked week, all who promised are on the roster unless you call them off, and the neighbors' parties give their households no other work that day. Holding the party is the only move that week, and is never turned down. It has just the crew that was booked, and each of their households gains a favor. | That the stage then gets built is only tested: that the crew is full, and that the stage is next and in season. So is which bookings are turned down, apart from those that aren't one to four weeks ahead. |
+| 9 | No booking is left once its week is over or its job is called off, and neither ends any other booking. | That goodwill counts just the promises in the bookings that are left is only tested. So is who is let down, and what that costs. |
+| 10 | A booking that's turned down changes nothing. Making one changes only the bookings and the diary, and so does calling off a job whose bookings were all made this week. | If the job also has an older booking, it's only tested that the newer ones cost nothing. |
 
 ## What's checked as it runs
-Apart from a household's answer and a booking, the game isn't proved never to stop on a bug. It stops, and doesn't carry on wrongly, if a household has no farm or is credited with helping itself, if a building would start over, if there's nothing to choose from for a chore, a day or a crew, or if a number or an index is out of range.
+Apart from a household's answer and putting someone on the roster, the game isn't proved never to stop on a bug. It stops, and doesn't carry on wrongly, if a household has no farm or is credited with helping itself, if a building would start over, if there's nothing to choose from for a chore, a day or a crew, if a party is held that wasn't booked or has no place for you, or if a number or an index is out of range.
 
 ## What's only tested
-- That the diary is true. Generated games are audited week by week, against books kept from the diary. The books cover every farm's stages, who turned up, the move that was typed, lessons and loans, and the week and work of each favor and absence that a household remembers. They also check that nobody pleads a chore after you've ended it, or has it again the next week.
+- That the diary is true. Generated games are audited week by week, against books kept from the diary. The books cover every farm's stages, who turned up, the move that was typed, lessons and loans, each booking and calling off, and the week and work of each favor and absence that a household remembers. They also check that nobody pleads a chore after you've ended it, or has it again the next week.
 - That you're shown the truth: the words of each kind of entry and refusal, each page of the diary, the board, the list of neighbors, the `farm` screen, and that `ask` foretells what a call brings.
 - That a full crew is found whenever the willing could make one.
 - That the farm can be finished after a bad start, even one that leaves you owing every household.
