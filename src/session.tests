@@ -137,13 +137,18 @@ test "a game full of bookings and callings off keeps the rules, and can still be
 ) {
   set_time_limit(120s)
   var village = Village(seed), books = Books.new(village), rng = random.new(seed)
+  audited_turn(edit village, edit books, "book well 5 mon")  // No chore lasts that long.
   while village.week() <= 45 and not village.is_won() {
+    for job in jobs.farm_jobs.filter(_ => rng.below(2) == 0) {
+      plan = Typed.book(job, rng.between(1, 4), Day.all[rng.below(Day.all.size)], [])
+      audited_turn(edit village, edit books, plan.line(village))
+    }
+
     job = jobs.farm_jobs[rng.below(jobs.farm_jobs.size)]
     day = Day.all[rng.below(Day.all.size)]
-    typed: Typed = match rng.below(20) {
-      0..=12 => :book(job, rng.between(1, 4), day, [])
-      13 | 14 => :cancel(job)
-      15 => :call(job, day, [])
+    typed: Typed = match rng.below(8) {
+      0 | 1 => :cancel(job)
+      2 => :call(job, day, [])
       else => :sensible
     }
 
@@ -244,6 +249,9 @@ test "after a week of helping, nobody thinks less of the player than after a wee
   set_time_limit(120s)
   var village = Village(seed)
   for typed in start { _ = respond(edit village, typed.line(village)) }
+
+  // A booked week allows neither until it's called off.
+  if village.now.booking_this_week()?.stage.job is some(job) { village.cancel(job) }
   var idle = copy village
   idle.play(:rest)
   for neighbor in people.neighbors {
