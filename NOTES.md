@@ -1,8 +1,7 @@
 # Notes
 
 ## Open questions about the spec
-- May hay be booked for mowing when the summer's later weeks are all booked for other jobs? "Could still be stacked" is read as the calendar alone, so only summer's last week is turned down. Stacking would then mean calling off one of those jobs.
-- Should a neighbor blame a household that the player has called off? One that refused a neighbor because it was promised, and is then freed, is at no party that day. If it owed that neighbor a favor, its absence is noticed like any other.
+- Should a household that has promised a day, and then catches a fever, still come? The fever ticket says that it "works at no party", but rule 8 says that it's there and the stage gets built, and the ticket doesn't name that rule. So rule 8 is kept: it comes to the booked party, tells anyone who asks for that day that it's promised, and stays home for the rest of the week. To keep it home, rule 8 has to change, and say what becomes of the booking.
 
 ## Rules that must always hold
 1. Nobody works in two places on the same day.
@@ -15,6 +14,8 @@
 8. A household that has promised me a day is there on that day, unless I call it off, so a booked party that I hold always gets its stage built.
 9. Promises never outlast their booking: once it's held or called off, they cost me no more goodwill, apart from the favor or the letting down.
 10. A booking that's turned down, or called off in the week when I made it, leaves everyone's goodwill and plans as they were.
+11. Nobody is blamed for staying home with a fever.
+12. However much a household owes, it never says yes to a day on which it knows that it will have a fever.
 
 ## Other rules
 **Time**
@@ -28,8 +29,13 @@
 - It's the sum of trust (1, or 2 if generous, and 1 more between old neighbors), favors owed less favors due, kinship (2 for the host's kin, or else 1 if their own kin owe the host), and 1 for six weeks after working at a neighbor's party beside the player.
 - Each promise takes 1 off a household's goodwill toward the player, until it's kept or called off.
 - A noticed absence, or being let down, takes off 1 (2 if proud) for eight weeks, or until the one at fault helps. Only the latest of either kind counts. Favors never fade.
-- A household comes if its goodwill is more than the urgency (1 to 4) of its chore that day. If not, it gives the heaviest reason. Its promises count as one reason, which loses a tie and names the earliest.
-- A host notices the absence of anyone who was asked, owed a favor when the week began, and was at no work party that day. A chore is no excuse, and the player's own party is one. Neighbors always ask the player.
+- A household with no fever comes if its goodwill is more than the urgency (1 to 3) of its chore that day. If not, it gives the heaviest reason. Its promises count as one reason, which loses a tie and names the earliest.
+- A host notices the absence of anyone who was asked, owed a favor when the week began, and was at no work party that day. A fever is an excuse, and so is the player's own party, but no other chore is. Neighbors always ask the player.
+
+**Fever**
+- A household with a fever stays home all week, whatever its goodwill, unless it had promised the player a day before it fell ill. It gives the fever as its reason, ahead of any debt, grudge or promise for another day.
+- No host notices the absence of a household that has a fever that week, even if the player nurses it or calls it off. What it owes is still owed, and an earlier absence fades as usual.
+- Nursing is help with a chore, so it earns 2 and ends the fever on Saturday. It doesn't excuse the player from a party.
 
 **Favors**
 - A household that turns up earns 1, however many it sends, and even if the crew falls short.
@@ -42,10 +48,10 @@
 - The neighbors work on one job a week in winter, two in spring and three otherwise, at most. They go ahead one place short, and put off a party that's any shorter.
 
 **Bookings**
-- A booking is for the job's first stage that's neither done nor booked. Its week is one to four weeks off, has no other booking, and is later than that job's other bookings. The stage has to need a party and be in season then, any job that it waits for has to be finished, and mowing can't be booked for summer's last week.
-- Households answer at once, by today's goodwill. This week's parties don't count, and a chore counts only if it will still fall on that day. If the crew would be short, nothing is booked. Otherwise the households in the crew have promised.
-- A household that has promised comes, whatever chore or grudge it has by then, and does no other work that day.
+- A booking is for the job's first stage that's neither done nor booked. Its week is one to four weeks off, has no other booking, and is later than that job's other bookings. The stage has to need a party and be in season then, any job that it waits for has to be finished, and mowing can't be booked for summer's last week. Other jobs' bookings don't count toward whether the hay could still be stacked.
+- Households answer at once, by today's goodwill. This week's parties don't count, and a chore or a fever counts only if it will still fall on that day. If the crew would be short, nothing is booked. Otherwise the households in the crew have promised.
+- A household that has promised comes, whatever chore, fever or grudge it has by then, and does no other work that day.
 - Nobody is asked again when the party is held. So its entry has no refusals, and the player notices no absence.
 - In a booked week, only `call JOB` with no day or names takes the week. Any other `call`, `home`, `lend`, `help` or `rest` is told that the week is booked, even a `call` for a job that's booked later. In other weeks, `call` for a job with bookings only says when they are, and so does `ask` in any week.
-- `cancel JOB` calls off all of that job's bookings, earliest first. That frees the households, but the neighbors' parties stay as announced. Each household that promised is let down, unless the booking was made this week.
+- `cancel JOB` calls off all of that job's bookings, earliest first. That frees the households, but the neighbors' parties stay as announced, and their hosts can miss a freed household like any other. Each household that promised is let down, unless the booking was made this week.
 - A booking or a calling off goes into the diary at once, with no day, and on the page of each household in that crew. The week's news doesn't repeat it.
