@@ -46,6 +46,10 @@ pub fn Situation.trouble_on(self, household: Household, day: Day) -> Trouble? {
   if chore.falls_on(day) { chore.trouble } else { none }
 }
 
+pub fn Situation.has_fever(self, household: Household) -> Bool {
+  @chores.get(household)?.trouble == :fever
+}
+
 // With no day, this leaves out the household's chores.
 pub fn Situation.weigh(self, guest: Household, host: Household, day: Day?) -> Scales {
   is_newcomer = host == :newcomer
@@ -102,15 +106,23 @@ pub fn Situation.answer(self, guest: Household, host: Household, day: Day) -> An
   // Whoever has work that day says so, and gives no other reason.
   claim (result is :no(:committed(_))) == not is_free
 
-  // They come exactly when they're free and the scales tip toward coming.
-  claim (result is :yes(_)) == (is_free and @weigh(guest, host, day).total() > 0)
+  // Otherwise a fever is the reason, on any day and whatever they owe.
+  spec is_ill = @chores.get(guest) is some(chore) and chore.trouble == :fever
+  claim (result == :no(:chore(:fever))) == (is_free and is_ill)
 
-  // Anyone can be won over: a free household that owes six favors, and one more for each day that
-  // it has promised the host, comes whatever else is wrong.
+  // They come exactly when they're free and well, and the scales tip toward coming.
+  claim (result is :yes(_)) == (is_free and not is_ill and @weigh(guest, host, day).total() > 0)
+
+  // Anyone who's well can be won over: a free household that owes six favors, and one more for each
+  // day that it has promised the host, comes whatever else is wrong.
   spec promises = @bookings.count(booking => host == :newcomer and booking.has_promise_from(guest))
-  claim if is_free and @memory.owes(guest, host) >= 6 + promises { result is :yes(_) }
+  claim if is_free and not is_ill and @memory.owes(guest, host) >= 6 + promises {
+    result is :yes(_)
+  }
 
+  // A promise that was made before the fever still holds, so that day's work comes first.
   if @roster.commitment(guest, day) is some(shift) { return :no(:committed(shift)) }
+  if @has_fever(guest) { return :no(:chore(:fever)) }
   scales = @weigh(guest, host, day)
   if scales.total() > 0 { return :yes(scales.total()) }
 

@@ -18,6 +18,10 @@ pub fn chore_until_thursday(trouble: Trouble) -> Chore {
   Chore { trouble, first_day: :monday, last_day: :thursday, last_week: 5 }
 }
 
+pub fn fever_until(last_week: Week) -> Chore {
+  Chore { trouble: :fever, first_day: :monday, last_day: :saturday, last_week }
+}
+
 test "a stranger gets one favor on trust, and is then reminded of it" {
   var now = quiet_week()
   expect now.answer(:ashby, :newcomer, :monday) == :yes(1)
@@ -52,8 +56,8 @@ test "the heaviest reason is the one that's given" {
   now.memory.record_help(:brandt, :newcomer, favors(1))
   now.memory.record_absence(:brandt, :newcomer, absence)
   expect now.answer(:brandt, :newcomer, :monday) == :no(:absence(absence))
-  now.chores[:brandt] = chore_until_thursday(:fever)
-  expect now.answer(:brandt, :newcomer, :monday) == :no(:chore(:fever))
+  now.chores[:brandt] = chore_until_thursday(:fence)
+  expect now.answer(:brandt, :newcomer, :monday) == :no(:chore(:fence))
 }
 
 test "a promise to someone else comes before any debt" {
@@ -97,4 +101,29 @@ test "promises lose a tie with any other reason, and together can outweigh it" {
   expect now.answer(:ashby, :newcomer, :monday) == :no(reason)
   now.bookings.push(promise(:abel, 8))
   expect now.answer(:ashby, :newcomer, :monday) == :no(:promised(7))
+}
+
+test "a fever keeps a household home all week, whoever asks and whatever it owes" {
+  var now = quiet_week()
+  host = each(Household.newcomer, Household.holt)
+  now.chores[:ashby] = fever_until(5)
+  now.memory.record_help(host, :ashby, favors(1000))
+  expect now.answer(:ashby, host, each(Day.all)) == :no(:chore(:fever))
+}
+
+test "a fever is given ahead of any debt, grudge or promise for a later week" {
+  var now = quiet_week()
+  now.chores[:brandt] = fever_until(5)
+  now.memory.record_help(:brandt, :newcomer, favors(each(0, 9)))
+  now.memory.record_absence(:brandt, :newcomer, Absence { week: 4, stage: :hew })
+  now.bookings = [5, 6, 7, 8, 9].map(week => promise(:bruno, week))
+  expect now.answer(:brandt, :newcomer, :monday) == :no(:chore(:fever))
+}
+
+test "a fever counts for a later week only if it will last until then" {
+  var now = quiet_week()
+  now.chores[:ashby] = fever_until(7)
+  now.memory.record_help(:newcomer, :ashby, favors(9))
+  expect now.looking_ahead_to(7).answer(:ashby, :newcomer, :saturday) == :no(:chore(:fever))
+  expect now.looking_ahead_to(8).answer(:ashby, :newcomer, :monday) == :yes(10)
 }

@@ -8,6 +8,7 @@ import ./party { Party, crew_exists }
 import ./people { Household, Person, Skill }
 import ./roster { Task }
 import ./village { Village }
+import ./wording
 
 pub type Books {
   help: Map<(Household, Household), Help> = Map(),         // by giver and receiver
@@ -373,8 +374,29 @@ fn Books.bookable(self, job: Job, week: Int, now: Int) -> Stage? {
   if stage.is_solo() or not is_open or (stage == :mow and week % 20 == 10) { none } else { stage }
 }
 
-// Whether the household's goodwill today is more than any chore that it will still have then.
+// Whether the household has a fever today that will last until that week.
+fn is_ill(village: Village, household: Household, week: Int) -> Bool {
+  village.now.chores.get(household) is some(chore)
+    and chore.trouble == :fever
+    and chore.last_week >= week
+}
+
+// A household with a fever works only where it had promised to. It gives the fever as its reason,
+// unless it had promised that day.
+fn Books.check_fevers(self, party: Party, before: Village) {
+  for ill in people.neighbors.filter(neighbor => is_ill(before, neighbor, before.week())) {
+    promised = @promised_this_week.filter(shift => shift.person.household == ill)
+    expect party.crew.all(shift => shift.person.household != ill or promised.has(shift))
+    reason = party.refusal_by(ill) else continue
+    expect wording.refusal(ill, reason) == `"There's fever in the house."`
+      or (reason is :committed(shift) and promised.has(shift))
+  }
+}
+
+// Whether the household knows of no fever then, and its goodwill today is more than any chore that
+// it will still have.
 fn would_promise(village: Village, guest: Household, week: Int, day: Day) -> Bool {
+  if is_ill(village, guest, week) { return false }
   urgency = if village.now.chores.get(guest) is some(chore)
       and chore.last_week >= week
       and chore.falls_on(day) {
@@ -457,6 +479,7 @@ pub fn Books.check_week(edit self, before: Village, after: Village) {
     expect is_built == @has_full_crew(party)
     @check_attendance(party, entry.day)
     @check_refusals(party, entries, before)
+    @check_fevers(party, before)
     @check_absences(party, parties, entries)
   }
 

@@ -207,3 +207,14 @@ test "calling off another job leaves this week's party booked" {
   _ = say(edit village, "rest; book well 3 mon; book hay 6 mon; rest; cancel hay")
   expect say(edit village, "call well").contains("The shaft has struck water.")
 }
+
+test "a promise made before a fever is kept, and the household is home on the other days" {
+  var village = Village(177)
+  _ = say(edit village, "book well 2 thu; rest")
+  expect village.now.has_fever(:brandt)
+  (thursday, some(friday)) =
+    say(edit village, "call well; diary").cut_text(" Fri ") else panic("Friday has a party")
+  expect thursday.contains(`The Brandts said no: "We're promised to the newcomer that day."`)
+  expect thursday.ends_with("Berta and Ben Brandt; Con Corrigan. The shaft has struck water.")
+  expect friday.contains(`The Brandts said no: "There's fever in the house."`)
+}

@@ -3,7 +3,8 @@ import random { Rng }
 import ./calendar { Day, Season, Week }
 import ./people { Household, neighbors }
 
-// `urgency` is how many favors' worth of pull it takes to draw a household away.
+// `urgency` is how many favors' worth of pull it takes to draw a household away, and sets how many
+// days the chore takes. No pull draws a household away from a fever.
 pub table Trouble | season: Season? | urgency: Int | noun: Str           | excuse: Str {
   lambing         | :spring         | 3            | "the lambing"       | "The ewes are lambing"
   ditch           | :spring         | 2            | "a flooded ditch"   | "The ditch has flooded the yard"
@@ -21,8 +22,10 @@ pub table Trouble | season: Season? | urgency: Int | noun: Str           | excus
   fence           | none            | 3            | "a broken fence"    | "The pigs are out through the fence"
 }
 
-// A chore takes the same days in each week, up to and including `last_week`.
+// A chore takes the same days in each week, up to and including `last_week`. A fever takes them
+// all.
 pub data Chore { trouble: Trouble, first_day: Day, last_day: Day, last_week: Week }
+  where trouble != :fever or (first_day == :monday and last_day == :saturday)
 
 pub fn Chore.falls_on(self, day: Day) -> Bool { Int(@first_day) <= Int(day) <= Int(@last_day) }
 

@@ -98,7 +98,7 @@ test "the neighbors go on building, year after year" (seed: u16) {
 
 // Many parties go ahead one place short, and an idle player never fills that place.
 test "a village recovers from a lean year" {
-  var village = Village(each(528, 2636, 58952))
+  var village = Village(each(528, 4773, 58952))
   village.rest_until(121)
   expect village.outcomes_in(5).count(is_built => is_built) < 15
   expect village.outcomes_in(6).count(is_built => is_built) >= 15
@@ -199,7 +199,7 @@ test "the player's own party is an excuse, but only on the same day" {
 test "a neighbor who owes the player and pleads a chore is noticed too" {
   var village = Village(1)
   (busy, chore) = (village.now.chores.keys()[0], village.now.chores.values()[0])
-  village.now.chores[busy].trouble = :fever
+  village.now.chores[busy].trouble = :fence
   village.now.record_help(:newcomer, busy, favors(1))
   village.play(:work(:well, chore.first_day, [busy]))
   expect village.diary.has(Entry {

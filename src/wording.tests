@@ -1,4 +1,4 @@
-import ./answers { chore_until_thursday, favors, quiet_week }
+import ./answers { favors, fever_until, quiet_week }
 import ./memory { Absence }
 import ./jobs { Stage }
 import ./party { Invitation, muster }
@@ -29,7 +29,7 @@ test "each refusal names the commitment or the memory behind it" {
 
 test "an entry says who turned up, what was missing and who refused" {
   var now = quiet_week()
-  now.chores[:garner] = chore_until_thursday(:fever)
+  now.chores[:garner] = fever_until(5)
   party = muster(
     now,
     Invitation { host: :newcomer, stage: :lining, day: :monday },
