@@ -272,7 +272,7 @@ fn Books.check_refusals(self, party: Party, entries: [Entry], before: Village) {
 }
 
 // The absences that the diary has to mention, no more and no fewer.
-fn Books.check_absences(self, party: Party, all: [Party], entries: [Entry]) {
+fn Books.check_absences(self, party: Party, all: [Party], entries: [Entry], before: Village) {
   expected = Household.all.filter(household => {
     said_no = household == :newcomer
       or party.replies.any(reply => reply.household == household and reply.answer is :no(_))
@@ -284,6 +284,7 @@ fn Books.check_absences(self, party: Party, all: [Party], entries: [Entry]) {
     not party.stage.is_solo()
       and said_no
       and not is_excused
+      and not is_ill(before, household, before.week())
       and @given(party.host, household) > @given(household, party.host)
   })
 
@@ -480,7 +481,7 @@ pub fn Books.check_week(edit self, before: Village, after: Village) {
     @check_attendance(party, entry.day)
     @check_refusals(party, entries, before)
     @check_fevers(party, before)
-    @check_absences(party, parties, entries)
+    @check_absences(party, parties, entries, before)
   }
 
   for entry in entries { @enter(entry, entries) }

@@ -34,10 +34,12 @@ pub type Chores = Map<Household, Chore>
 // The village has at most this many chores at a time.
 const most_chores = 3
 
-// Drops the chores that have run their course, and brings this week's new ones. Those that the
-// player `ended` last week don't come straight back.
+// Drops the chores that have run their course or that the player `ended` last week, and brings this
+// week's new ones. Those that were ended don't come straight back.
 pub fn turn_over(edit chores: Chores, ended: [(Household, Trouble)], week: Week, edit rng: Rng) {
-  chores.retain((_, chore) => chore.last_week >= week)
+  chores.retain(
+    (household, chore) => chore.last_week >= week and not ended.has((household, chore.trouble))
+  )
   for _ in chores.size..most_chores {
     if rng.below(3) == 0 { continue }
     household = rng.choice(neighbors.filter(neighbor => not chores.has(neighbor)))

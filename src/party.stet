@@ -268,11 +268,11 @@ fn keep_home(edit roster: Roster, household: Household, day: Day, trouble: Troub
 
 // Whether the host would look for this household, and mind if it stayed away.
 pub fn Party.expects(self, now: Situation, household: Household) -> Bool {
-  not @stage.is_solo() and now.memory.owes(household, @host) > 0
+  not @stage.is_solo() and now.memory.owes(household, @host) > 0 and not now.has_fever(household)
 }
 
 // Those whose absence the host notices, once the day's roster is complete. The player is always
-// asked. Being at another work party is the only excuse.
+// asked. A fever and being at another work party are the only excuses.
 pub fn Party.absentees(self, now: Situation, roster: Roster) -> List<Household> {
   // Nobody is blamed who owed nothing, or who was at a work party that day.
   claim every absentee in result {
@@ -283,6 +283,11 @@ pub fn Party.absentees(self, now: Situation, roster: Roster) -> List<Household> 
           and shift.task is :stage(stage)
           and not stage.is_solo())
       })
+  }
+
+  // Nor is anyone who has a fever.
+  claim every household, chore in now.chores {
+    chore.trouble != :fever or not result.has(household)
   }
 
   // Nor is anyone who wasn't asked, or who was willing.
@@ -304,6 +309,7 @@ pub fn Party.absentees(self, now: Situation, roster: Roster) -> List<Household> 
     if not @stage.is_solo()
         and (debtor == :newcomer or is_unwilling)
         and is_idle
+        and now.chores.get(debtor)?.trouble != :fever
         and now.memory.favors(@host, debtor) > now.memory.favors(debtor, @host) {
       result.has(debtor)
     }

@@ -408,11 +408,11 @@ fn Village.join(edit self, edit party: Party, edit roster: Roster) {
 
 // Sees a neighbor's chore through to its end, or does odd jobs if they have none. Help with a
 // chore, like a loan, comes on its last day, so that it's still a true excuse for the week's
-// parties.
+// parties. The chore stays until the week turns over, so a fever that's nursed still spares blame.
 fn Village.help_at_home(edit self, neighbor: Household, edit roster: Roster) {
   proved require roster.leaves_player_free()
 
-  (day, task, favors) = if @now.chores.swap_remove(neighbor) is some(chore) {
+  (day, task, favors) = if @now.chores.get(neighbor) is some(chore) {
     (chore.last_day, Task.chore(chore.trouble), favors_when_needed)
   } else {
     (Day.saturday, Task.odd_jobs, 1)
@@ -431,7 +431,6 @@ fn Village.lend(edit self, tool: Tool, neighbor: Household, edit roster: Roster)
   chore = @now.chores.get(neighbor) else fail Obstacle.not_wanted(tool, neighbor)
   if shed.cure_for(chore.trouble) != tool { fail Obstacle.not_wanted(tool, neighbor) }
 
-  _ = @now.chores.swap_remove(neighbor)
   @shed[tool] = :lent(neighbor, @now.week + shed.weeks_on_loan)
   roster.assign(Shift { person: :you, day: chore.last_day, farm: neighbor, task: :loan(tool) })
 
