@@ -95,7 +95,9 @@ fn household(village: Village, neighbor: Household) -> Text {
     parts.push("{slight} in week {absence.week} -{scales.grudge}")
   }
 
-  chore = if now.chores.get(neighbor) is some(current) {
+  chore = if now.has_fever(neighbor) {
+    " Laid up with a fever."
+  } else if now.chores.get(neighbor) is some(current) {
     " Busy with {current.trouble.noun} (urgency {current.trouble.urgency})."
   } else {
     ""

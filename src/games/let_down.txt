@@ -76,7 +76,7 @@ A household comes if it's free, and its goodwill is more than the urgency of
 any chore that day. Each visit uses up 1.
   Ashby     Abel the carpenter, Ada the carpenter and Alfie. Kin to the
             Corrigans.
-            Goodwill 1: fair +1. Busy with a fever (urgency 4).
+            Goodwill 1: fair +1. Laid up with a fever.
   Brandt    Bruno the mason, Berta the teamster and Ben. Kin to the Garners.
             Goodwill 1: proud +1.
   Corrigan  Con the mower, Clara and Cissy. Kin to the Ashbys.
