@@ -151,3 +151,27 @@ test "calling off later lets the crew down" with scenarios {
     "book well 2 wed garner holt; rest; cancel well; neighbors; ask well; help holt; neighbors; diary garner",
   )
 }
+
+test "a household with a fever stays home despite its goodwill, and isn't missed" with scenarios {
+  check_game("laid_up", 58, "help eklund; neighbors; ask well; call well wed eklund corrigan")
+}
+
+test "a host misses the nurse, and not the household that's nursed" with scenarios {
+  check_game("nursed", 58, "call well; help eklund; ask well")
+}
+
+test "a neighbor's party does without a household that has a fever" with scenarios {
+  check_game("sickbed", 323, "rest; rest; rest; diary 3")
+}
+
+test "nursing earns two favors, ends the fever and is no excuse" with scenarios {
+  check_game("nursing", 44, "call well; help holt")
+}
+
+test "a household with a fever promises only a day after it" with scenarios {
+  check_game(
+    "booked_after_a_fever",
+    122,
+    "help fairley; book well 3 mon fairley brandt; book well 6 mon fairley brandt",
+  )
+}
