@@ -27,6 +27,14 @@ pub spec fn Memory.keeps_all_help(self, earlier: Memory) -> Bool {
   }
 }
 
+// Whether every absence that's held against this household was held against it earlier too.
+pub spec fn Memory.adds_no_blame(self, earlier: Memory, absentee: Household) -> Bool {
+  every host: Household {
+    not @absences.has((host, absentee))
+      or @absences.get((host, absentee)) == earlier.absences.get((host, absentee))
+  }
+}
+
 pub fn Memory.new() -> Memory { Memory { help: Map(), absences: Map(), company: Map() } }
 
 pub fn Memory.help_from(self, giver: Household, receiver: Household) -> Help? {
@@ -52,6 +60,7 @@ pub fn Memory.record_help(edit self, giver: Household, receiver: Household, help
   }
 
   claim every week: Week { @grudge(receiver, giver, week) is none }
+  claim every household: Household { @adds_no_blame(old self, household) }
 
   @help[(giver, receiver)] = Help { ..help, favors: @favors(giver, receiver) + help.favors }
   _ = @absences.swap_remove((receiver, giver))
@@ -61,6 +70,8 @@ pub fn Memory.record_absence(edit self, host: Household, absentee: Household, ab
   claim every a: Household {
     every b: Household { @help_from(a, b) == (old self).help_from(a, b) }
   }
+
+  claim every other: Household { other == absentee or @adds_no_blame(old self, other) }
 
   @absences[(host, absentee)] = absence
 }

@@ -116,6 +116,7 @@ pub fn muster(
     and result.day == invitation.day
   claim are_true_replies(result.replies, now, invitation, asked)
   claim result.has_willing_crew()
+  claim every guest in result.guests() { not now.has_fever(guest) }
   claim if now.roster.has_none_of(invitation.host, invitation.day) { result.fits(now.roster) }
 
   Invitation { host, stage, day } = invitation

@@ -43,8 +43,15 @@ pub fn announce(edit now: Situation, farms: Map<Household, Farm>, edit rng: Rng)
   // Whoever already has work on a day keeps it, and nobody in their household is given more.
   claim now.roster.builds_on(old now.roster)
 
+  // No household with a fever works at a neighbor's party, or holds one of its own.
+  claim every party in result {
+    every shift in party.crew { not now.has_fever(shift.person.household) }
+  }
+
   var all = List<Wish>()
   for _, farm in farms {
+    invariant every wish in all { not now.has_fever(wish.host) }
+
     if farm.owner != :newcomer and not now.chores.has(farm.owner) {
       all.append(wishes(farm, now.week, edit rng))
     }
@@ -52,6 +59,10 @@ pub fn announce(edit now: Situation, farms: Map<Household, Farm>, edit rng: Rng)
 
   var parties = List<Party>()
   for wish in all.sorted_by(each_wish => -each_wish.priority) {
+    invariant every party in parties {
+      every shift in party.crew { not now.has_fever(shift.person.household) }
+    }
+
     if parties.size == parties_a_week(calendar.season_of(now.week)) { break }
     if parties.any(party => party.host == wish.host) { continue }
 

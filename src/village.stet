@@ -196,6 +196,13 @@ pub fn Village.book(edit self, job: Job, week: Int, day: Day, asked: [Household]
     result.made_in == @now.week and result.week == week and 1 <= week - @now.week <= 4
   }
 
+  // No household promises a day in a week that its fever will last until.
+  claim if succeeds {
+    every household, chore in @now.chores {
+      chore.trouble != :fever or chore.last_week < week or not result.has_promise_from(household)
+    }
+  }
+
   if week <= @now.week or week - @now.week > bookings.most_weeks_ahead {
     fail Obstacle.out_of_reach
   }
@@ -297,6 +304,11 @@ pub fn Village.play(edit self, move: Move) {
       or @now.memory.favors(:newcomer, neighbor) > earlier.favors(:newcomer, neighbor)
   }
 
+  // Nobody is blamed who began the week with a fever, whatever the player does with it.
+  claim every household: Household {
+    if (old @now).has_fever(household) { @now.memory.adds_no_blame(earlier, household) }
+  }
+
   known = @diary.size
   var roster = copy @now.roster
   parties = @make_move(move, edit roster)
@@ -308,6 +320,9 @@ pub fn Village.play(edit self, move: Move) {
 fn Village.make_move(edit self, move: Move, edit roster: Roster) -> List<Party> {
   proved require identical(roster, @now.roster)
   claim @now.week == old @now.week and identical(@now.bookings, old @now.bookings)
+
+  claim identical(@now.chores, old @now.chores)
+  claim every household: Household { @now.memory.adds_no_blame(old @now.memory, household) }
 
   // Nobody is dropped from the neighbors' parties.
   claim if succeeds {
@@ -411,6 +426,7 @@ fn Village.join(edit self, edit party: Party, edit roster: Roster) {
 // parties. The chore stays until the week turns over, so a fever that's nursed still spares blame.
 fn Village.help_at_home(edit self, neighbor: Household, edit roster: Roster) {
   proved require roster.leaves_player_free()
+  claim @now.memory.favors(:newcomer, neighbor) > (old @now.memory).favors(:newcomer, neighbor)
 
   (day, task, favors) = if @now.chores.get(neighbor) is some(chore) {
     (chore.last_day, Task.chore(chore.trouble), favors_when_needed)
@@ -426,6 +442,9 @@ fn Village.help_at_home(edit self, neighbor: Household, edit roster: Roster) {
 // The right tool ends a neighbor's chore, but the player has to do without it for a while.
 fn Village.lend(edit self, tool: Tool, neighbor: Household, edit roster: Roster) {
   proved require roster.leaves_player_free()
+  claim if succeeds {
+    @now.memory.favors(:newcomer, neighbor) > (old @now.memory).favors(:newcomer, neighbor)
+  }
 
   @check_tool(tool, :at_home)
   chore = @now.chores.get(neighbor) else fail Obstacle.not_wanted(tool, neighbor)
@@ -448,6 +467,8 @@ fn Village.take_back_tools(edit self) {
 }
 
 fn Village.credit_player(edit self, neighbor: Household, day: Day, task: Task, favors: Size) {
+  claim every household: Household { @now.memory.adds_no_blame(old @now.memory, household) }
+
   @now.record_help(:newcomer, neighbor, Help { favors, week: @now.week, task })
   @note(day, :remembered(neighbor, favors, @now.memory.owes(neighbor, :newcomer)))
 }
@@ -455,15 +476,29 @@ fn Village.credit_player(edit self, neighbor: Household, day: Day, task: Task, f
 // Hosts look for those who owed them when the week began, which is what the board showed.
 fn Village.hold_all(edit self, parties: [Party], roster: Roster) {
   claim every party in parties { has_credited(@now.memory, old @now.memory, party) }
+  claim every household: Household {
+    if (old @now).has_fever(household) { @now.memory.adds_no_blame(old @now.memory, household) }
+  }
 
   by_day = parties.sorted_by(party => Int(party.day))
   absentees = by_day.map(party => party.absentees(@now, roster))
+  prove every missed in absentees {
+    every absentee in missed { not @now.has_fever(absentee) }
+  }
+
   for at, party in by_day {
     invariant @now.memory.keeps_all_help(old @now.memory)
     invariant every held in by_day[..at] { has_credited(@now.memory, old @now.memory, held) }
+    invariant every household: Household {
+      if (old @now).has_fever(household) { @now.memory.adds_no_blame(old @now.memory, household) }
+    }
 
     @hold(party, roster)
     for absentee in absentees[at] {
+      invariant every household: Household {
+        if (old @now).has_fever(household) { @now.memory.adds_no_blame(old @now.memory, household) }
+      }
+
       @now.memory.record_absence(party.host, absentee, Absence {
         week: @now.week,
         stage: party.stage,
@@ -477,6 +512,7 @@ fn Village.hold_all(edit self, parties: [Party], roster: Roster) {
 // Turning up is a favor, whether or not the crew was enough.
 fn Village.hold(edit self, party: Party, roster: Roster) {
   claim has_credited(@now.memory, old @now.memory, party)
+  claim every household: Household { @now.memory.adds_no_blame(old @now.memory, household) }
 
   edit farm = @farms.get(party.host) else panic("every household has a farm")
   is_built = farm.work(party.stage, party.day, roster, @trades.learned())
@@ -486,6 +522,7 @@ fn Village.hold(edit self, party: Party, roster: Roster) {
   guests = party.guests()
   for at, guest in guests {
     invariant @now.memory.keeps_all_help(old @now.memory)
+    invariant every household: Household { @now.memory.adds_no_blame(old @now.memory, household) }
     invariant every done in guests[..at] {
       @now.memory.favors(done, party.host) > (old @now.memory).favors(done, party.host)
     }
