@@ -150,6 +150,8 @@ pub fn Situation.answer(self, guest: Household, host: Household, day: Day) -> An
 
 pub fn Situation.record_help(edit self, giver: Household, receiver: Household, help: Help) {
   require giver != receiver
+  claim @memory.keeps_all_help(old @memory)
+  claim every household: Household { @memory.adds_no_blame(old @memory, household) }
 
   // Help never backfires: it adds at least its own worth to the receiver's reasons to come.
   claim every day: Day {

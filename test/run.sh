@@ -25,6 +25,15 @@ cmp first second
 { yes rest | head -n 20000; echo 'diary all'; } | "$PROGRAM" --seed 2 > long
 grep -q '^Week 20000, winter of year 1000' long
 
+# In all that time, no host misses a household in a week when the board shows its fever.
+tr -s ' \n' ' ' < long | sed 's/== Week /\n/g; s/ Week 1, spring of year 1 .*//' | awk '
+  match($0, /The [A-Za-z]+: a fever/) {
+    fevers++
+    name = substr($0, RSTART + 4, RLENGTH - 13)
+    if ($0 ~ "noticed that [^.]*" name "[^.]* stayed away") blamed++
+  }
+  END { exit blamed > 0 || fevers < 1000 }'
+
 # A hundred years of booking the well and calling it off, a week later or at once.
 awk 'BEGIN { for (week = 1; week <= 2000; week++)
   printf "cancel well\nbook well %d mon\ncancel well\nbook well %d sat\nhelp garner\n", week + 4, week + 1
