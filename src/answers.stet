@@ -150,6 +150,7 @@ pub fn Situation.answer(self, guest: Household, host: Household, day: Day) -> An
 
 pub fn Situation.record_help(edit self, giver: Household, receiver: Household, help: Help) {
   require giver != receiver
+  claim @memory.favors(giver, receiver) == (old @memory).favors(giver, receiver) + help.favors
   claim @memory.keeps_all_help(old @memory)
   claim every household: Household { @memory.adds_no_blame(old @memory, household) }
 
