@@ -36,22 +36,29 @@ A household with a fever stays home all week, whatever it owes, and nobody blame
 Book a crop ahead, so that you don't mow without knowing who'll stack. Those who promise will come whatever happens, but each promise takes 1 off their goodwill until then. A booked week can go to nothing else unless you cancel, and that lets the crew down, unless you booked in the same week.
 
 ## What's proved
-The numbers are those of the rules in NOTES.md.
+The numbers are those of the rules in NOTES.md. The *roster* is the game's own list of who works where on each day of the week. A household that pleads a chore at a party goes on it too, as staying home that day.
 
-| Rule | Proved | Where the proof stops |
+Three things are only tested, whatever the rule:
+- That a line you type makes the move that you meant, with the job, day and households that you named. That includes `call` holding a booked party, and `cancel` calling one off.
+- That the diary and the screens tell what happened, and that every party and visit in the diary was on the roster.
+- That goodwill adds up as NOTES.md says.
+
+| Rule | Proved | Only tested |
 |-|-|-|
-| 1 | A week's roster never has anyone in two places on one day, and no week ever tries to put someone on it twice. A party's whole crew goes on the roster, and a household that's on it never says yes to another party that day. | That every party and visit in the diary was on the roster is only tested. |
-| 2 | A day's work finishes a stage exactly when it's the next one and the roster has its whole crew there, each able to do their part. No farm has a later stage without the earlier ones, and you can't do a party's stage alone. A crew is gathered only from its hosts and those who said yes. | That each day's work is given the right farm, roster and learned trades is only tested. So is that a stage waits for its season. |
-| 3 | Each household that's asked to a party replies once. Every refusal has a reason, which is true of that household: work that it has that day, its chore on that day, favors that the host hasn't returned, an absence or a letting down that it holds against the host, or the earliest week that it has promised you. | "True" means by the household's memory, chores and promises when it's asked. That those match what happened is only tested. |
-| 4 | No line that you type lowers anyone's count of favors. After each week, every household that worked at another's party has gained a favor there, and so have you wherever you helped or lent. Recording help adds just that many favors, adds at least as much to the receiver's goodwill, and lowers nobody's goodwill toward the giver. | How many favors a deed earns is only tested. So is that a whole week of helping never leaves you worse liked than a week of rest. |
-| 5 | A party's absentees are exactly those who said no (or you, who are always asked), owed the host a favor, have no fever, and are at no work party on that day's roster. | Nothing about the diary's entries or its words is proved. |
-| 6 | A household that's free, has no fever and owes six favors, and one more for each day that it has promised you, always says yes. Resting and helping are never turned down in a week with no booking, and a booking can always be called off. | That a crew is then made of the willing, and that the farm can be finished, are only tested. |
-| 7 | A line that isn't understood, or that only looks around, changes nothing. Booking and calling off never take the week. Any other line changes nothing, unless it takes exactly one week and the reply starts with the diary's heading. | Which command a line stands for is only tested. |
-| 8 | In a booked week, all who promised are on the roster unless you call them off, and the neighbors' parties give their households no other work that day. Holding the party is the only move that week, and is never turned down. It has just the crew that was booked, and each of their households gains a favor. | That the stage then gets built is only tested: that the crew is full, and that the stage is next and in season. So is which bookings are turned down, apart from those that aren't one to four weeks ahead. |
-| 9 | No booking is left once its week is over or its job is called off, and neither ends any other booking. | That goodwill counts just the promises in the bookings that are left is only tested. So is who is let down, and what that costs. |
-| 10 | A booking that's turned down changes nothing. Making one changes only the bookings and the diary, and so does calling off a job whose bookings were all made this week. | If the job also has an older booking, it's only tested that the newer ones cost nothing. |
-| 11 | A household with a fever is never among a party's absentees. If it began the week with one, nobody holds a new absence against it afterward, whatever you did that week, even nursing it. | That the diary blames it for nothing is only tested. So is that its debts stand, and that an earlier absence fades as usual. |
-| 12 | A household with a fever never says yes, and gives the fever as its reason unless it's on that day's roster already. It's never a guest in a crew that's gathered while it's ill, and is in none of the parties that the neighbors announce. No booking is made with a household whose fever will last until that week. | One that promised before it fell ill still comes, by rule 8. That the diary has it at no other party is only tested. So is that a fever which will be over doesn't stand in a booking's way. |
+| 1. One place a day | The roster never has anyone in two places on one day, and the game never tries to put someone on it twice. When a party goes on the roster, its whole crew does. A household that's on it says no to any other party that day. | |
+| 2. Full crews, in order | A day's work finishes a stage exactly when it's the next one and the roster has its whole crew there, each able to do their part. No farm has a later stage without the earlier ones, and you can't do a party's stage alone. A crew is gathered only from its hosts and those who said yes. | That each day's work is judged by the right farm, roster and learned trades. That a stage waits for its season. |
+| 3. Real reasons | Each household that's asked to a party replies once. Every refusal has a reason that's true by what the household knows: other work or a chore that day, favors that the host hasn't returned, an absence or a letting down that it holds against the host, or the earliest week that it has promised you. | That what it knows matches what happened. Which of its chores count when you book ahead. |
+| 4. Help is remembered | No line that you type makes anyone forget a favor. After each week, every household that worked at another's party has gained a favor there, and so have you wherever you helped or lent. Each favor adds at least 1 to the receiver's goodwill, and lowers nobody's goodwill toward the giver. | How many favors a deed earns. That a whole week of helping never leaves you worse liked than a week of rest. |
+| 5. A true diary | Just who counts as absent from a party: exactly those who said no (or you, who are always asked), owe the host a favor, have no fever, and are at no work party on that day's roster. | The diary itself. That the host then remembers those absences, and no others. |
+| 6. You can always finish | A household that isn't on that day's roster and has no fever always says yes if it owes you six favors, plus one for each day that it has promised you. Resting and helping are never turned down in a week with no booking, and a booking can always be called off. | That a full crew is then made of the willing, and that the farm can be finished. |
+| 7. Looking is free | A line that isn't understood, or that only looks around, changes nothing. Booking and calling off never take the week. Any other line either changes nothing, or takes exactly one week and is answered under the diary's heading. | Which lines count as mistyped, or as looking around. |
+| 8. Promises are kept | In a booked week, all who promised are on the roster unless you call them off, and the neighbors' parties give their households no other work that day. Holding the party is the only move that week, and is never turned down. It has just the crew that was booked, and each of their households gains a favor. | That the stage then gets built: that the crew is full, and that the stage is next and in season. Which bookings are turned down, apart from those that aren't one to four weeks ahead. |
+| 9. Promises end | A booking ends when its week is over or its job is called off. Neither ends any other booking. | That a promise costs no goodwill once its booking has ended. Who is let down, and what that costs. |
+| 10. Trying a booking is free | A booking that's turned down changes nothing. Making one changes only the bookings and the diary, and so does calling off a job whose bookings were all made this week. | That this week's bookings still cost nothing to call off if the job also has an older one. |
+| 11. No blame for a fever | A household with a fever never counts as absent. If it began the week with one, nobody holds a new absence against it afterward, whatever you did that week, even nursing it. | That its debts stand, and that an earlier absence fades as usual. |
+| 12. A fever means no | A household with a fever says no to every party that it's asked to for this week. It gives the fever as its reason, unless it's on that day's roster already. It's in none of the crews that the neighbors announce, and promises you no week that its fever will last until. | That it can promise a later week while it's still ill. |
+
+Rule 8 comes before rule 12: a household that has promised a day comes even if it has caught a fever since. That fever may follow straight on from one that it had when it promised.
 
 ## What's checked as it runs
 Apart from a household's answer and putting someone on the roster, the game isn't proved never to stop on a bug. It stops, and doesn't carry on wrongly, if a household has no farm or is credited with helping itself, if a building would start over, if a fever would take less than the whole week, if there's nothing to choose from for a chore, a day or a crew, if a party is held that wasn't booked or has no place for you, or if a number or an index is out of range.
