@@ -1,7 +1,7 @@
 # Notes
 
 ## Open questions about the spec
-- Should a household that has promised a day, and then catches a fever, still come? The fever ticket says that it "works at no party", but rule 8 says that it's there and the stage gets built, and the ticket doesn't name that rule. So rule 8 is kept: it comes to the booked party, tells anyone who asks for that day that it's promised, and stays home for the rest of the week. To keep it home, rule 8 has to change, and say what becomes of the booking.
+None.
 
 ## Rules that must always hold
 1. Nobody works in two places on the same day.
@@ -33,7 +33,7 @@
 - A host notices the absence of anyone who was asked, owed a favor when the week began, and was at no work party that day. A fever is an excuse, and so is the player's own party, but no other chore is. Neighbors always ask the player.
 
 **Fever**
-- A household with a fever stays home all week, whatever its goodwill, unless it had promised the player a day before it fell ill. It gives the fever as its reason, ahead of any debt, grudge or promise for another day.
+- A household with a fever stays home all week, whatever its goodwill, unless it had promised the player a day before it fell ill. `neighbors` calls it laid up even then. It gives the fever as its reason, ahead of any debt, grudge or promise for another day.
 - No host notices the absence of a household that has a fever that week, even if the player nurses it or calls it off. What it owes is still owed, and an earlier absence fades as usual.
 - Nursing is help with a chore, so it earns 2 and ends the fever on Saturday. It doesn't excuse the player from a party.
 
@@ -45,10 +45,10 @@
 **Crews**
 - A person fills one place, and anyone can be a hand. A crew takes the willing households that fill the most trades, then the most places, then the most eager.
 - A day at a neighbor's party is a lesson in one trade: of those at work there that the player lacks, the one that the stage needs most of. Two lessons teach it.
-- The neighbors work on one job a week in winter, two in spring and three otherwise, at most. They go ahead one place short, and put off a party that's any shorter.
+- The neighbors work on one job a week in winter, two in spring and three otherwise, at most. They go ahead one place short, however often that has failed, and put off a party that's any shorter.
 
 **Bookings**
-- A booking is for the job's first stage that's neither done nor booked. Its week is one to four weeks off, has no other booking, and is later than that job's other bookings. The stage has to need a party and be in season then, any job that it waits for has to be finished, and mowing can't be booked for summer's last week. Other jobs' bookings don't count toward whether the hay could still be stacked.
+- A booking is for the job's first stage that's neither done nor booked. Its week is one to four weeks off, has no other booking, and is later than that job's other bookings. The stage has to need a party and be in season then, any job that it waits for has to be finished, and mowing can't be booked for summer's last week. Another job's booking may take the last week for any crop.
 - Households answer at once, by today's goodwill. This week's parties don't count, and a chore or a fever counts only if it will still fall on that day. If the crew would be short, nothing is booked. Otherwise the households in the crew have promised.
 - A household that has promised comes, whatever chore, fever or grudge it has by then, and does no other work that day.
 - Nobody is asked again when the party is held. So its entry has no refusals, and the player notices no absence.

@@ -175,3 +175,7 @@ test "a household with a fever promises only a day after it" with scenarios {
     "help fairley; book well 3 mon fairley brandt; book well 6 mon fairley brandt",
   )
 }
+
+test "a household that promised before it fell ill is laid up, and still comes" with scenarios {
+  check_game("ill_since_promising", 177, "book well 2 thu; rest; neighbors; call well")
+}
