@@ -179,3 +179,12 @@ test "a household with a fever promises only a day after it" with scenarios {
 test "a household that promised before it fell ill is laid up, and still comes" with scenarios {
   check_game("ill_since_promising", 177, "book well 2 thu; rest; neighbors; call well")
 }
+
+test "a household that promised from its sickbed is well when its fever has run its course"
+    with scenarios {
+  check_game(
+    "recovered",
+    102,
+    "home field; book well 3 sat garner brandt eklund fairley; home barn",
+  )
+}
