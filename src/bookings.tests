@@ -218,3 +218,27 @@ test "a promise made before a fever is kept, and the household is home on the ot
   expect thursday.ends_with("Berta and Ben Brandt; Con Corrigan. The shaft has struck water.")
   expect friday.contains(`The Brandts said no: "There's fever in the house."`)
 }
+
+test "a household that promises from its sickbed is seen to be well before it comes" (seed: u16) {
+  set_time_limit(120s)
+  var village = beloved(seed)
+  for today in 1..=40 {
+    rest_until(edit village, today)
+    ill = neighbors.first_where(neighbor => village.now.has_fever(neighbor)) else continue
+
+    // The shaft takes a mason and two households, so the sick one has to be in the crew.
+    masons = if ill == :brandt { Household.garner } else { Household.brandt }
+    for week in today + 1..=today + 4 {
+      var later = copy village, is_seen_well = false
+      reply = say(edit later, "book well {week} mon {ill.name} {masons.name}")
+      if not reply.starts_with("You booked") { continue }
+      while later.week() < week {
+        if not say(edit later, "rest").contains("The {ill.surname}s: a fever.") {
+          is_seen_well = true
+        }
+      }
+
+      expect is_seen_well
+    }
+  }
+}

@@ -309,6 +309,10 @@ pub fn Village.play(edit self, move: Move) {
     if (old @now).has_fever(household) { @now.memory.adds_no_blame(earlier, household) }
   }
 
+  // No fever runs on past its last week. Its household only promises a later week, so it's well for
+  // a week first.
+  claim if succeeds { @now.prolongs_no_fever(old @now) }
+
   known = @diary.size
   var roster = copy @now.roster
   parties = @make_move(move, edit roster)
