@@ -16,6 +16,7 @@ None.
 10. A booking that's turned down, or called off in the week when I made it, leaves everyone's goodwill and plans as they were.
 11. Nobody is blamed for staying home with a fever.
 12. However much a household owes, it never says yes to a day on which it knows that it will have a fever.
+13. A household that promises while it has a fever is seen to be well before it comes.
 
 ## Other rules
 **Time**
@@ -35,6 +36,7 @@ None.
 **Fever**
 - A household with a fever stays home all week, whatever its goodwill, unless it had promised the player a day before it fell ill. `neighbors` calls it laid up even then. It gives the fever as its reason, ahead of any debt, grudge or promise for another day.
 - No host notices the absence of a household that has a fever that week, even if the player nurses it or calls it off. What it owes is still owed, and an earlier absence fades as usual.
+- A household whose fever has run its course, or been nursed, has no fever in the next week. One that would have begun then doesn't, and no other chore takes its place.
 - Nursing is help with a chore, so it earns 2 and ends the fever on Saturday. It doesn't excuse the player from a party.
 
 **Favors**

@@ -57,8 +57,9 @@ Three things are only tested, whatever the rule:
 | 10. Trying a booking is free | A booking that's turned down changes nothing. Making one changes only the bookings and the diary, and so does calling off a job whose bookings were all made this week. | That this week's bookings still cost nothing to call off if the job also has an older one. |
 | 11. No blame for a fever | A household with a fever never counts as absent. If it began the week with one, nobody holds a new absence against it afterward, whatever you did that week, even nursing it. | That its debts stand, and that an earlier absence fades as usual. |
 | 12. A fever means no | A household with a fever says no to every party that it's asked to for this week. It gives the fever as its reason, unless it's on that day's roster already. It's in none of the crews that the neighbors announce, and promises you no week that its fever will last until. | That it can promise a later week while it's still ill. |
+| 13. Well before it comes | A fever never outlasts the week that its household expected, and is never followed straight away by another. By rule 12, any week that it promises is after that. | That the board then shows it to be well. |
 
-Rule 8 comes before rule 12: a household that has promised a day comes even if it has caught a fever since. That fever may follow straight on from one that it had when it promised.
+Rule 8 comes before rule 12: a household that has promised a day comes even if it has caught a fever since.
 
 ## What's checked as it runs
 Apart from a household's answer and putting someone on the roster, the game isn't proved never to stop on a bug. It stops, and doesn't carry on wrongly, if a household has no farm or is credited with helping itself, if a building would start over, if a fever would take less than the whole week, if there's nothing to choose from for a chore, a day or a crew, if a party is held that wasn't booked or has no place for you, or if a number or an index is out of range.

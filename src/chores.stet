@@ -35,8 +35,15 @@ pub type Chores = Map<Household, Chore>
 const most_chores = 3
 
 // Drops the chores that have run their course or that the player `ended` last week, and brings this
-// week's new ones. Those that were ended don't come straight back.
+// week's new ones. Those that were ended don't come straight back, and nor does any fever.
 pub fn turn_over(edit chores: Chores, ended: [(Household, Trouble)], week: Week, edit rng: Rng) {
+  claim every household, known in old chores {
+    known.trouble != :fever
+      or chores.get(household)?.trouble != :fever
+      or (chores.get(household) == known and known.last_week >= week)
+  }
+
+  earlier = copy chores
   chores.retain(
     (household, chore) => chore.last_week >= week and not ended.has((household, chore.trouble))
   )
@@ -45,7 +52,8 @@ pub fn turn_over(edit chores: Chores, ended: [(Household, Trouble)], week: Week,
     household = rng.choice(neighbors.filter(neighbor => not chores.has(neighbor)))
       else panic("there are more households than chores")
     chore = draw_chore(chores, week, edit rng)
-    if not ended.has((household, chore.trouble)) { chores[household] = chore }
+    is_relapse = chore.trouble == :fever and earlier.get(household)?.trouble == :fever
+    if not is_relapse and not ended.has((household, chore.trouble)) { chores[household] = chore }
   }
 }
 
@@ -84,4 +92,17 @@ test "chores keep to their season, and never fall to the player" (seed: u32) {
       expect week <= chore.last_week <= week + 2 and Day.all.count(day => chore.falls_on(day)) >= 4
     }
   }
+}
+
+test "any chore but a fever can begin again as soon as it has run its course" {
+  trouble = each(Trouble.fever, :elm, :leak, :fence, :lambing)
+  chore = Chore { trouble, first_day: :monday, last_day: :saturday, last_week: 1 }
+  var rng = random.new(1), has_returned = false
+  for _ in 0..1000 {
+    var chores: Chores = Map.of_pairs([(Household.ashby, chore)])
+    turn_over(edit chores, [], 2, edit rng)
+    if chores.get(:ashby)?.trouble == trouble { has_returned = true }
+  }
+
+  expect has_returned == (trouble != :fever)
 }

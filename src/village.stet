@@ -387,6 +387,7 @@ fn Village.make_move(edit self, move: Move, edit roster: Roster) -> List<Party> 
 fn Village.end_week(edit self, known: Size) {
   claim identical(@now.memory, old @now.memory) and @now.week == old @now.week + 1
   claim @now.bookings == (old @now.bookings).filter(booking => booking.week != old @now.week)
+  claim @now.prolongs_no_fever(old @now)
 
   @spoil_crops()
   @take_back_tools()
