@@ -188,3 +188,11 @@ test "a household that promised from its sickbed is well when its fever has run 
     "home field; book well 3 sat garner brandt eklund fairley; home barn",
   )
 }
+
+test "a household that would have come says whom it told that it's staying home" with scenarios {
+  check_game("held_to_a_plea", 1636, "ask well; call well; diary 1")
+}
+
+test "the player's own crew says that it's promised to them, and for what" with scenarios {
+  check_game("own_crew", 1, "book well 2 wed; home field; ask field")
+}

@@ -115,7 +115,8 @@ To dig the well shaft takes 1 mason and 4 hands, counting you.
             (Fri)
   Dunmore   "That's our own day to wall the pasture." (Fri)
   Eklund    "We're promised to the Holts that day, to set the rafters." (Thu)
-  Eklund    "An elm is down across our gate." (Fri)
+  Eklund    "An elm is down across our gate. We've told the Dunmores that
+            we're staying home." (Fri)
   Fairley   "We're promised to the Holts that day, to set the rafters." (Thu)
   Garner    "You called us off in week 2, when we'd promised to dig the well
             shaft." (Mon)
