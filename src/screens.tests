@@ -175,6 +175,65 @@ test "ask foretells just what a call brings, with a reason for each refusal" (
   }
 }
 
+// What keeps a household from the player's party, even if its goodwill would bring it, going by the
+// week's booking and by what it did and said at the neighbors' parties.
+fn prior_claim(village: Village, neighbor: Household, day: Day) -> Text? {
+  if village.now.booking_this_week() is some(booking)
+      and booking.day == day
+      and booking.guests().has(neighbor) {
+    return "We're promised to you that day, to {booking.stage.task}."
+  }
+
+  if village.now.has_fever(neighbor) { return "There's fever in the house." }
+  for party in village.parties.filter(each_party => each_party.day == day) {
+    hosts = "the {party.host.surname}s"
+    if party.host == neighbor { return "That's our own day to {party.stage.task}." }
+    if party.guests().has(neighbor) {
+      return "We're promised to {hosts} that day, to {party.stage.task}."
+    }
+
+    if party.refusal_by(neighbor) is some(:chore(trouble)) {
+      return "{trouble.excuse}. We've told {hosts} that we're staying home."
+    }
+  }
+
+  none
+}
+
+fn check_makes_sense(said: [Text], village: Village, neighbor: Household, day: Day) {
+  expect said.all(words => not words.contains("newcomer"))
+  urgency = village.now.trouble_on(neighbor, day)?.urgency else 0
+  if village.now.weigh(neighbor, :newcomer, none).total() > urgency {
+    expect said.first() == prior_claim(village, neighbor, day).map(words => "\"{words}\"")
+  } else {
+    expect said is [words] and not words.contains("We've told")
+  }
+}
+
+test "a refusal speaks to the player, and says what holds a household that would have come" (
+  seed: u16,
+) {
+  set_time_limit(120s)
+  var village = Village(seed)
+  for week in 1..=20 {
+    unbooked = jobs_for_a_party(village).filter(job => village.bookings_for(job).is_empty())
+    if unbooked.first() is some(job) {
+      screen = shown(village, "ask {job.name}")
+      for neighbor in neighbors {
+        for day in Day.all {
+          check_makes_sense(reasons_for(screen, neighbor, day), village, neighbor, day)
+        }
+      }
+
+      if week % 3 == 0 {
+        _ = session.respond(edit village, "book {job.name} {week + 1} wed")
+      }
+    }
+
+    _ = session.respond(edit village, player.next_line(village))
+  }
+}
+
 // The line of the board that starts with these words, with its wrapping undone.
 fn board_line(village: Village, start: Str) -> Text {
   shown(village, "week")
