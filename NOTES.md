@@ -23,7 +23,7 @@ None.
 - A year has four seasons of five weeks, and a week has six working days.
 - A week is one choice. The game has no deadline, and isn't saved.
 - Households answer at the start of the week. The neighbors ask first, so a party that the player hasn't booked gets whoever is left. A refusal need only be true when it's given.
-- A household goes to one place in a day. If it pleads a chore, it stays home that day.
+- A household goes to one place in a day. If it pleads a chore, it stays home that day. It tells the player which host it first pleaded to, but only if its goodwill would otherwise have brought it, so never for a fever. The diary keeps a refusal's words as they were said.
 - A half-done crop spoils, and starts over, when the last season for its next stage ends. The board warns of that, even for hay that would be mown too late to stack, but it doesn't stop the player from calling a party. The player only has to bring each crop in once. Each spring, the neighbors begin again on the crops and the upkeep that they had finished.
 
 **Goodwill**
@@ -52,7 +52,7 @@ None.
 **Bookings**
 - A booking is for the job's first stage that's neither done nor booked. Its week is one to four weeks off, has no other booking, and is later than that job's other bookings. The stage has to need a party and be in season then, any job that it waits for has to be finished, and mowing can't be booked for summer's last week. Another job's booking may take the last week for any crop.
 - Households answer at once, by today's goodwill. This week's parties don't count, and a chore or a fever counts only if it will still fall on that day. If the crew would be short, nothing is booked. Otherwise the households in the crew have promised.
-- A household that has promised comes, whatever chore, fever or grudge it has by then, and does no other work that day.
+- A household that has promised comes, whatever chore, fever or grudge it has by then, and does no other work that day. It tells the player that it's "promised to you", and for what, and tells the neighbors that it's "promised to the newcomer".
 - Nobody is asked again when the party is held. So its entry has no refusals, and the player notices no absence.
 - In a booked week, only `call JOB` with no day or names takes the week. Any other `call`, `home`, `lend`, `help` or `rest` is told that the week is booked, even a `call` for a job that's booked later. In other weeks, `call` for a job with bookings only says when they are, and so does `ask` in any week.
 - `cancel JOB` calls off all of that job's bookings, earliest first. That frees the households, but the neighbors' parties stay as announced, and their hosts can miss a freed household like any other. Each household that promised is let down, unless the booking was made this week.

@@ -47,7 +47,7 @@ Three things are only tested, whatever the rule:
 |-|-|-|
 | 1. One place a day | The roster never has anyone in two places on one day, and the game never tries to put someone on it twice. When a party goes on the roster, its whole crew does. A household that's on it says no to any other party that day. | |
 | 2. Full crews, in order | A day's work finishes a stage exactly when it's the next one and the roster has its whole crew there, each able to do their part. No farm has a later stage without the earlier ones, and you can't do a party's stage alone. A crew is gathered only from its hosts and those who said yes. | That each day's work is judged by the right farm, roster and learned trades. That a stage waits for its season. |
-| 3. Real reasons | Each household that's asked to a party replies once. Every refusal has a reason that's true by what the household knows: other work or a chore that day, favors that the host hasn't returned, an absence or a letting down that it holds against the host, or the earliest week that it has promised you. | That what it knows matches what happened. Which of its chores count when you book ahead. |
+| 3. Real reasons | Each household that's asked to a party replies once. Every refusal has a reason that's true by what the household knows: other work or a chore that day, favors that the host hasn't returned, an absence or a letting down that it holds against the host, or the earliest week that it has promised you. One that has pleaded a chore to a host names that host exactly when it's answering you, and would otherwise have come. | That what it knows matches what happened, including which host it told first. Which of its chores count when you book ahead. |
 | 4. Help is remembered | No line that you type makes anyone forget a favor. After each week, every household that worked at another's party has gained a favor there, and so have you wherever you helped or lent. Each favor adds at least 1 to the receiver's goodwill, and lowers nobody's goodwill toward the giver. | How many favors a deed earns. That a whole week of helping never leaves you worse liked than a week of rest. |
 | 5. A true diary | Just who counts as absent from a party: exactly those who said no (or you, who are always asked), owe the host a favor, have no fever, and are at no work party on that day's roster. | The diary itself. That the host then remembers those absences, and no others. |
 | 6. You can always finish | A household that isn't on that day's roster and has no fever always says yes if it owes you six favors, plus one for each day that it has promised you. Resting and helping are never turned down in a week with no booking, and a booking can always be called off. | That a full crew is then made of the willing, and that the farm can be finished. |

@@ -17,7 +17,8 @@ pub data Situation {
 }
 
 pub type Refusal =
-  | committed(Shift)  // one of them already has this work that day
+  | committed(Shift)                                 // one of them already has this work that day
+  | held_to_plea(trouble: Trouble, told: Household)  // or else they'd come to the player
   | chore(Trouble)
   | unreturned(given: Help, returned: Size)
   | absence(Absence)
@@ -95,6 +96,9 @@ spec fn is_real(
   match reason {
     :committed(shift) =>
       now.roster.shifts.has(shift) and shift.person.household == guest and shift.day == day
+    :held_to_plea(trouble, told) => now.roster.shifts.any(shift => {
+      shift.person.household == guest and shift.day == day and shift.task == :plea(trouble, told)
+    })
     :chore(trouble) => now.chores.get(guest) is some(chore)
       and chore.trouble == trouble
       and Int(chore.first_day) <= Int(day) <= Int(chore.last_day)
@@ -114,11 +118,17 @@ pub fn Situation.answer(self, guest: Household, host: Household, day: Day) -> An
   spec is_free = @roster.shifts.all(shift => shift.person.household != guest or shift.day != day)
 
   // Whoever has work that day says so, and gives no other reason.
-  claim (result is :no(:committed(_))) == not is_free
+  claim (result is :no(:committed(_)) | :no(:held_to_plea(_, _))) == not is_free
 
   // Otherwise a fever is the reason, on any day and whatever they owe.
   spec is_ill = @chores.get(guest) is some(chore) and chore.trouble == :fever
   claim (result == :no(:chore(:fever))) == (is_free and is_ill)
+
+  // Those who have pleaded a chore say whom they told just when it's all that keeps them from the
+  // player.
+  spec would_come = host == :newcomer and not is_ill and @weigh(guest, host, day).total() > 0
+  claim if result is :no(:held_to_plea(_, _)) { would_come }
+  claim if result is :no(:committed(shift)) and shift.task is :plea(_, _) { not would_come }
 
   // They come exactly when they're free and well, and the scales tip toward coming.
   claim (result is :yes(_)) == (is_free and not is_ill and @weigh(guest, host, day).total() > 0)
@@ -131,7 +141,17 @@ pub fn Situation.answer(self, guest: Household, host: Household, day: Day) -> An
   }
 
   // A promise that was made before the fever still holds, so that day's work comes first.
-  if @roster.commitment(guest, day) is some(shift) { return :no(:committed(shift)) }
+  if @roster.commitment(guest, day) is some(shift) {
+    if shift.task is :plea(trouble, told)
+        and host == :newcomer
+        and not @has_fever(guest)
+        and @weigh(guest, host, day).total() > 0 {
+      return :no(:held_to_plea(trouble, told))
+    }
+
+    return :no(:committed(shift))
+  }
+
   if @has_fever(guest) { return :no(:chore(:fever)) }
   scales = @weigh(guest, host, day)
   if scales.total() > 0 { return :yes(scales.total()) }

@@ -238,7 +238,9 @@ fn Books.check_refusals(self, party: Party, entries: [Entry], before: Village) {
     guest = reply.household
     expect not has_sent_someone(party, guest)
     match reason {
-      :chore(trouble) | :committed(roster.Shift { task: :chore(trouble), .. }) => {
+      :chore(trouble)
+          | :held_to_plea(trouble, _)
+          | :committed(roster.Shift { task: :plea(trouble, _), .. }) => {
         expect before.now.chores.get(guest) is some(chore)
           and chore.trouble == trouble
           and Int(chore.first_day) <= Int(party.day) <= Int(chore.last_day)
@@ -389,7 +391,7 @@ fn Books.check_fevers(self, party: Party, before: Village) {
     promised = @promised_this_week.filter(shift => shift.person.household == ill)
     expect party.crew.all(shift => shift.person.household != ill or promised.has(shift))
     reason = party.refusal_by(ill) else continue
-    expect wording.refusal(ill, reason) == `"There's fever in the house."`
+    expect wording.refusal(ill, party.host, reason) == `"There's fever in the house."`
       or (reason is :committed(shift) and promised.has(shift))
   }
 }

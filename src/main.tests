@@ -196,3 +196,13 @@ test "a household that would have come says whom it told that it's staying home"
 test "the player's own crew says that it's promised to them, and for what" with scenarios {
   check_game("own_crew", 1, "book well 2 wed; home field; ask field")
 }
+
+test "the diary keeps a refusal's words when the chore is long over" with scenarios {
+  with_game(() => {
+    (_, some(page)) = transcript("call well\n{"rest\n".repeat(9)}diary 1\n", seed: 1636)
+        .cut_text("Week 1, spring of year 1")
+      else panic("no page")
+    expect page.count("We've told") == 1
+    expect page.contains("through the fence. We've told the Brandts that we're staying home.")
+  })
+}

@@ -1,10 +1,9 @@
 // Gathering a crew: who is asked, who says no, and who takes which place.
 import ./answers { Answer, Refusal, Situation }
 import ./calendar { Day }
-import ./chores { Trouble }
 import ./jobs { Stage }
 import ./people { Household, Person, Skill }
-import ./roster { Roster, Shift }
+import ./roster { Roster, Shift, Task }
 
 pub data Invitation { host: Household, stage: Stage, day: Day }
 
@@ -246,11 +245,11 @@ pub fn Party.book(self, edit roster: Roster) {
     }
 
     :no(:chore(trouble)) = reply.answer else continue
-    keep_home(edit roster, reply.household, @day, trouble)
+    keep_home(edit roster, reply.household, @day, :plea(trouble, @host))
   }
 }
 
-fn keep_home(edit roster: Roster, household: Household, day: Day, trouble: Trouble) {
+fn keep_home(edit roster: Roster, household: Household, day: Day, task: Task) {
   proved require roster.has_none_of(household, day)
   claim (old roster).shifts.is_prefix_of(roster.shifts)
   claim every shift in roster.shifts {
@@ -263,7 +262,7 @@ fn keep_home(edit roster: Roster, household: Household, day: Day, trouble: Troub
       (old roster).shifts.has(shift) or (members[..at].has(shift.person) and shift.day == day)
     }
 
-    roster.assign(Shift { person, day, farm: household, task: :chore(trouble) })
+    roster.assign(Shift { person, day, farm: household, task })
   }
 }
 

@@ -1,6 +1,7 @@
 import ./answers { chore_until_thursday, favors, quiet_week }
 import ./farm { Farm }
 import ./people { neighbors }
+import ./wording
 
 fn at_your_farm(stage: Stage) -> Invitation { Invitation { host: :newcomer, stage, day: :monday } }
 
@@ -30,8 +31,30 @@ test "a household that pleads a chore stays at it" {
   now.memory.record_help(:newcomer, :ashby, favors(9))
   muster(now, Invitation { host: :brandt, stage: :fell, day: :monday }, neighbors, [])
     .book(edit now.roster)
-  expect now.answer(:ashby, :newcomer, :monday)
-    is :no(:committed(Shift { task: :chore(:lambing), .. }))
+  expect now.answer(:ashby, :newcomer, :monday) == :no(:held_to_plea(:lambing, :brandt))
+}
+
+test "only the player hears who was told of a chore, and that's the first host to be told" {
+  var now = quiet_week()
+  now.chores[:ashby] = chore_until_thursday(:lambing)
+  now.memory.record_help(:ashby, :garner, favors(9))
+  for creditor in [Household.newcomer, :holt] {
+    now.memory.record_help(creditor, :ashby, favors(9))
+  }
+
+  var heard = List<Text>()
+  for host in [Household.garner, :dunmore, :holt, :newcomer] {
+    party = muster(now, Invitation { host, stage: :fell, day: :monday }, [:ashby], [])
+    party.book(edit now.roster)
+    heard.push(wording.refusal(:ashby, host, party.refusal_by(:ashby) else panic("they came")))
+  }
+
+  expect heard == [
+    `"We came in week 2 to fell the trees. You've yet to do a thing for us."`,
+    `"The ewes are lambing."`,
+    `"The ewes are lambing."`,
+    `"The ewes are lambing. We've told the Dunmores that we're staying home."`,
+  ]
 }
 
 // A crew exists if there are enough people, and enough of each trade, with the player in one role.

@@ -5,7 +5,12 @@ import ./jobs { Stage }
 import ./people { Household, Person, Skill }
 import ./shed { Tool }
 
-pub type Task = stage(Stage) | chore(Trouble) | odd_jobs | loan(Tool)
+pub type Task =
+  | stage(Stage)
+  | chore(Trouble)                           // a neighbor's, which the player helps with
+  | plea(trouble: Trouble, told: Household)  // staying home, having pleaded a chore to that host
+  | odd_jobs
+  | loan(Tool)
 
 // One person's work for one day.
 pub data Shift { person: Person, day: Day, farm: Household, task: Task, role: Skill = :hand }

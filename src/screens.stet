@@ -51,7 +51,7 @@ fn reasons(parties: [Party], neighbor: Household) -> Text {
   var days = Map<Text, List<Text>>()
   for party in parties {
     reason = party.refusal_by(neighbor) else continue
-    days.get_or_insert(wording.refusal(neighbor, reason), []).push(party.day.short)
+    days.get_or_insert(wording.refusal(neighbor, party.host, reason), []).push(party.day.short)
   }
 
   days

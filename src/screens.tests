@@ -164,7 +164,7 @@ test "ask foretells just what a call brings, with a reason for each refusal" (
         cell = row_of(screen, neighbor.surname)[at]
         given = reasons_for(screen, neighbor, day)
         if village.now.answer(neighbor, :newcomer, day) is :no(reason) {
-          expect cell == "-" and given == [wording.refusal(neighbor, reason)]
+          expect cell == "-" and given == [wording.refusal(neighbor, :newcomer, reason)]
           expect party.refusal_by(neighbor) == reason
         } else {
           has_come = party.crew.any(shift => shift.person.household == neighbor)

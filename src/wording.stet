@@ -45,18 +45,21 @@ pub fn date(booking: Booking) -> Text { "{booking.day.short} of week {booking.we
 fn purpose(task: Task) -> Text {
   match task {
     :stage(stage) => stage.task
-    :chore(trouble) => "deal with {trouble.noun}"
+    :chore(trouble) | :plea(trouble, _) => "deal with {trouble.noun}"
     :odd_jobs => "do odd jobs"
     :loan(tool) => "lend a {tool.name}"
   }
 }
 
 // What the household says to the host, in quotation marks.
-pub fn refusal(guest: Household, reason: Refusal) -> Text {
+pub fn refusal(guest: Household, host: Household, reason: Refusal) -> Text {
   words = match reason {
-    :committed(Shift { task: :chore(trouble), .. }) | :chore(trouble) => "{trouble.excuse}."
+    :committed(Shift { task: :plea(trouble, _), .. }) | :chore(trouble) => "{trouble.excuse}."
+    :held_to_plea(trouble, told) =>
+      "{trouble.excuse}. We've told {name(told)} that we're staying home."
     :committed(shift) if shift.farm == guest => "That's our own day to {purpose(shift.task)}."
-    :committed(shift) if shift.farm == :newcomer => "We're promised to the newcomer that day."
+    :committed(shift) if shift.farm == :newcomer and host != :newcomer =>
+      "We're promised to the newcomer that day."
     :committed(shift) => "We're promised to {name(shift.farm)} that day, to {purpose(shift.task)}."
     :unreturned(given, returned) => {
       "We came in week {given.week} to {purpose(given.task)}. "
@@ -155,7 +158,7 @@ pub fn refusals(party: Party, label: Str) -> Text {
     :no(reason) = reply.answer else continue
     text += paragraph(
       label,
-      "{capitalized(name(reply.household))} said no: {refusal(reply.household, reason)}",
+      "{capitalized(name(reply.household))} said no: {refusal(reply.household, party.host, reason)}",
     )
   }
 

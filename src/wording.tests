@@ -9,22 +9,30 @@ pub fn unwrapped(text: Str) -> Text { text.words().list().join(" ") }
 
 test "each refusal names the commitment or the memory behind it" {
   shift = Shift { person: :abel, day: :monday, farm: :holt, task: :stage(:mow) }
-  expect refusal(:ashby, :committed(shift))
+  expect refusal(:ashby, :newcomer, :committed(shift))
     == `"We're promised to the Holts that day, to mow the meadow."`
-  expect refusal(:ashby, :committed(Shift { ..shift, farm: :ashby }))
+  expect refusal(:ashby, :newcomer, :committed(Shift { ..shift, farm: :ashby }))
     == `"That's our own day to mow the meadow."`
-  expect refusal(:ashby, :committed(Shift { ..shift, farm: :newcomer }))
+  expect refusal(:ashby, :newcomer, :committed(Shift { ..shift, farm: :newcomer }))
+    == `"We're promised to you that day, to mow the meadow."`
+  expect refusal(:ashby, :holt, :committed(Shift { ..shift, farm: :newcomer }))
     == `"We're promised to the newcomer that day."`
-  expect refusal(:ashby, :committed(Shift { ..shift, farm: :ashby, task: :chore(:elm) }))
-    == `"An elm is down across our gate."`
-  expect refusal(:ashby, :unreturned(favors(1), 0))
+  expect refusal(:ashby, :newcomer, :held_to_plea(:elm, :holt))
+    == `"An elm is down across our gate. We've told the Holts that we're staying home."`
+  expect refusal(:ashby, :newcomer, :committed(Shift {
+    ..shift,
+    farm: :ashby,
+    task: :plea(:elm, :holt),
+  })) == `"An elm is down across our gate."`
+
+  expect refusal(:ashby, :newcomer, :unreturned(favors(1), 0))
     == `"We came in week 2 to fell the trees. You've yet to do a thing for us."`
-  expect refusal(:ashby, :chore(:lambing)) == `"The ewes are lambing."`
-  expect refusal(:ashby, :unreturned(favors(3), 1))
+  expect refusal(:ashby, :newcomer, :chore(:lambing)) == `"The ewes are lambing."`
+  expect refusal(:ashby, :newcomer, :unreturned(favors(3), 1))
     == `"We came in week 2 to fell the trees. That's 3 favors to your 1."`
-  expect refusal(:ashby, :absence(Absence { week: 7, stage: :raising }))
+  expect refusal(:ashby, :newcomer, :absence(Absence { week: 7, stage: :raising }))
     == `"Where were you in week 7, when we had to raise the barn?"`
-  expect refusal(:ashby, :promised(3)) == `"We've already promised you a day in week 3."`
+  expect refusal(:ashby, :newcomer, :promised(3)) == `"We've already promised you a day in week 3."`
 }
 
 test "an entry says who turned up, what was missing and who refused" {
@@ -114,7 +122,7 @@ test "any party's entry names its host, its work, and just those who came or ref
     expect brief.contains(guest.surname) == party.crew.any(shift => shift.person.household == guest)
     expect outcome.contains(guest.surname) == unwilling.has(guest)
     expect outcome.contains(
-      "The {guest.surname}s said no: {refusal(guest, :unreturned(favors(9 + Int(guest)), 0))}"
+      "The {guest.surname}s said no: {refusal(guest, host, :unreturned(favors(9 + Int(guest)), 0))}"
     ) == unwilling.has(guest)
   }
 }
