@@ -206,3 +206,7 @@ test "the diary keeps a refusal's words when the chore is long over" with scenar
     expect page.contains("through the fence. We've told the Brandts that we're staying home.")
   })
 }
+
+test "the best day spares a proud host before a milder one" with scenarios {
+  check_game("least_offense", 2034, "home field; call field; call field")
+}
