@@ -4,7 +4,7 @@ import ./diary { Event }
 import ./jobs { Job }
 import ./player
 import ./session
-import ./village { beloved, indebted_to_the_holts }
+import ./village { beloved, indebted_to_the_holts, indebted_to_the_hosts }
 import ./wording { unwrapped }
 
 // A village some way into a game, with a lazy week now and then to stir up some grudges.
@@ -128,6 +128,40 @@ fn called(village: Village, job: Job, day: Day) -> Party {
 
 fn jobs_for_a_party(village: Village) -> List<Job> {
   jobs.farm_jobs.filter(job => (not village.open_stage(job).is_solo()) catch _ { false })
+}
+
+// What the hosts who really miss the player take off, if the player calls everyone on that day.
+fn offense_given(village: Village, job: Job, day: Day) -> Int {
+  entries_after(village, "call {job.name} {day.name}").sum(entry => {
+    :noticed(host, absentees) = entry.event else return 0
+    if not absentees.has(:newcomer) { 0 } else if host.temper == :proud { 2 } else { 1 }
+  })
+}
+
+test "a call with no day takes the full crew that offends least, then the smallest, then the first" (
+  seed: u16,
+  spared: Set<Household>,
+  sore: Set<Household>,
+) {
+  set_time_limit(120s)
+  for week in 1..=10 {
+    village = indebted_to_the_hosts(seed, week, spared, sore)
+    for job in jobs_for_a_party(village) {
+      best = Day.all
+        .map(day => called(village, job, day))
+        .filter(party => party.is_full())
+        .min_by(
+          party => (offense_given(village, job, party.day), party.guests().size, Int(party.day))
+        )
+      expected: List<Entry> = if best is some(party) {
+        entries_after(village, "call {job.name} {party.day.name}")
+      } else {
+        []
+      }
+
+      expect entries_after(village, "call {job.name}") == expected
+    }
+  }
 }
 
 // The cells after this label, in the table that `ask` prints.

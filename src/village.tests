@@ -17,6 +17,26 @@ pub fn indebted_to_the_holts() -> Village {
   village
 }
 
+// In that week, the player owes all of its hosts but the `spared`, and everyone else is willing.
+// The `sore` already hold an absence against the player.
+pub fn indebted_to_the_hosts(
+  seed: Int,
+  week: Week,
+  spared: Set<Household>,
+  sore: Set<Household>,
+) -> Village {
+  var village = beloved(seed)
+  village.rest_until(week)
+  for host in village.parties.map(party => party.host) {
+    if not spared.has(host) { village.now.record_help(host, :newcomer, favors(51)) }
+    if sore.has(host) {
+      village.now.memory.record_absence(host, :newcomer, Absence { week, stage: :hew })
+    }
+  }
+
+  village
+}
+
 fn Village.rest_until(edit self, week: Week) {
   while @week() < week { @play(:rest) }
 }
