@@ -17,6 +17,7 @@ None.
 11. Nobody is blamed for staying home with a fever.
 12. However much a household owes, it never says yes to a day on which it knows that it will have a fever.
 13. A household that promises while it has a fever is seen to be well before it comes.
+14. A call with no day never offends hosts more than another day with a full crew would.
 
 ## Other rules
 **Time**

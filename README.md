@@ -31,6 +31,8 @@ Each week shows the neighbors' work parties, their urgent chores, and what could
 
 A household comes when its goodwill outweighs that day's chore, and each visit uses up a favor. So help before you need help, most of all those with rare trades. Turn up for those you owe, because they notice. Clear the field early, since wheat is only sown in spring.
 
+The best day for a `call` is the one that leaves the fewest places empty. Among those, it gives the least offense: each host who would miss you counts 2 if proud and 1 otherwise, whatever they hold against you already. Then it takes the fewest households, and then it's the earliest.
+
 A household with a fever stays home all week, whatever it owes, and nobody blames it for that. Only a day that it promised you before it fell ill is still kept. Nurse it with `help` to earn two favors and end the fever on Saturday.
 
 Book a crop ahead, so that you don't mow without knowing who'll stack. Those who promise will come whatever happens, but each promise takes 1 off their goodwill until then. A booked week can go to nothing else unless you cancel, and that lets the crew down, unless you booked in the same week.
@@ -58,6 +60,7 @@ Three things are only tested, whatever the rule:
 | 11. No blame for a fever | A household with a fever never counts as absent. If it began the week with one, nobody holds a new absence against it afterward, whatever you did that week, even nursing it. | That its debts stand, and that an earlier absence fades as usual. |
 | 12. A fever means no | A household with a fever says no to every party that it's asked to for this week. It gives the fever as its reason, unless it's on that day's roster already. It's in none of the crews that the neighbors announce, and promises you no week that its fever will last until. | That it can promise a later week while it's still ill. |
 | 13. Well before it comes | A fever never outlasts the week that its household expected, and is never followed straight away by another. By rule 12, any week that it promises is after that. | That the board then shows it to be well. |
+| 14. The least offense | If any day gives a full crew, so does the best day, and by the game's own count of offense, no day with a full crew gives less. A booked party keeps its booked day. | That this count matches who then misses you, and how proud they are. How ties are broken. |
 
 Rule 8 comes before rule 12: a household that has promised a day comes even if it has caught a fever since.
 

@@ -5,7 +5,8 @@ import ./board
 import ./calendar { Day }
 import ./commands { Command, Mistake, Verb }
 import ./diary { Entry }
-import ./jobs { Job }
+import ./jobs { Job, Stage }
+import ./party { Party }
 import ./people { Household }
 import ./prose { paragraph }
 import ./screens
@@ -123,12 +124,30 @@ fn work_at_home(edit village: Village, chosen: Job?) -> Text {
   take_turn(edit village, :work(job, :monday, []))
 }
 
-// How many hosts would excuse the player for holding a party of their own on this day.
-fn excuses(village: Village, day: Day) -> Int {
-  village.parties.count(party => party.day == day and party.expects(village.now, :newcomer))
+// How much the hosts who'd miss the player would mind. The player's own party on this day is an
+// excuse only for theirs on the same day.
+fn offense(village: Village, day: Day) -> Int {
+  village.parties
+    .filter(party => party.day != day and party.expects(village.now, :newcomer))
+    .sum(party => party.host.temper.hurt)
 }
 
-// With no day given, this picks the one that costs least, and won't waste the week on a short crew.
+// The party on the best day. Among equals, that's the earliest.
+fn best_party(village: Village, stage: Stage, asked: [Household]) -> Party {
+  // If any day gives a full crew, so does this one, and it offends the hosts no more.
+  claim every day: Day {
+    if village.sound_out(stage, day, asked).is_full() {
+      result.is_full() and offense(village, result.day) <= offense(village, day)
+    }
+  }
+
+  Day.all
+      .map(day => village.sound_out(stage, day, asked))
+      .min_by(party => (party.missing.size, offense(village, party.day), party.guests().size))
+    else panic("a week has days")
+}
+
+// With no day given, this picks the best one, and won't waste the week on a short crew.
 fn call_party(edit village: Village, job: Job, chosen: Day?, named: [Household]) -> Text {
   if village.now.booking_this_week()?.stage.job == job and chosen is none and named.is_empty() {
     return take_turn(edit village, :hold_booking)
@@ -141,10 +160,7 @@ fn call_party(edit village: Village, job: Job, chosen: Day?, named: [Household])
   asked = commands.asked(named)
   if chosen is some(day) { return take_turn(edit village, :work(job, day, asked)) }
 
-  best = Day.all
-      .map(day => village.sound_out(stage, day, asked))
-      .min_by(party => (party.missing.size, -excuses(village, party.day), party.guests().size))
-    else panic("a week has days")
+  best = best_party(village, stage, asked)
   if not best.is_full() {
     return paragraph(
       "",
