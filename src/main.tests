@@ -210,3 +210,11 @@ test "the diary keeps a refusal's words when the chore is long over" with scenar
 test "the best day spares a proud host before a milder one" with scenarios {
   check_game("least_offense", 2034, "home field; call field; call field")
 }
+
+test "hints allow for a job's bookings, and for the households that were named" with scenarios {
+  check_game(
+    "hints",
+    1,
+    "call well ashby; book well 2 wed; book well 3 wed; book well 4 wed; home well",
+  )
+}
