@@ -47,14 +47,16 @@ None.
 
 **Crews**
 - A person fills one place, and anyone can be a hand. A crew takes the willing households that fill the most trades, then the most places, then the most eager.
+- A `call` that holds off points to `ask`: "to hear why", or "to see who else would come" if households were named.
 - A day at a neighbor's party is a lesson in one trade: of those at work there that the player lacks, the one that the stage needs most of. Two lessons teach it.
 - The neighbors work on one job a week in winter, two in spring and three otherwise, at most. They go ahead one place short, however often that has failed, and put off a party that's any shorter.
 
 **Bookings**
 - A booking is for the job's first stage that's neither done nor booked. Its week is one to four weeks off, has no other booking, and is later than that job's other bookings. The stage has to need a party and be in season then, any job that it waits for has to be finished, and mowing can't be booked for summer's last week. Another job's booking may take the last week for any crop.
+- Trying to book a one-person stage that comes after a job's bookings is answered with the last booked week, after which it can be done at home.
 - Households answer at once, by today's goodwill. This week's parties don't count, and a chore or a fever counts only if it will still fall on that day. If the crew would be short, nothing is booked. Otherwise the households in the crew have promised.
 - A household that has promised comes, whatever chore, fever or grudge it has by then, and does no other work that day. It tells the player that it's "promised to you", and for what, and tells the neighbors that it's "promised to the newcomer".
 - Nobody is asked again when the party is held. So its entry has no refusals, and the player notices no absence.
-- In a booked week, only `call JOB` with no day or names takes the week. Any other `call`, `home`, `lend`, `help` or `rest` is told that the week is booked, even a `call` for a job that's booked later. In other weeks, `call` for a job with bookings only says when they are, and so does `ask` in any week.
+- In a booked week, only `call JOB` with no day or names takes the week. Any other `call`, `home`, `lend`, `help` or `rest` is told that the week is booked, even a `call` for a job that's booked later. In other weeks, `call` or `home` for a job with bookings only says when they are, and so does `ask` in any week.
 - `cancel JOB` calls off all of that job's bookings, earliest first. That frees the households, but the neighbors' parties stay as announced, and their hosts can miss a freed household like any other. Each household that promised is let down, unless the booking was made this week.
 - A booking or a calling off goes into the diary at once, with no day, and on the page of each household in that crew. The week's news doesn't repeat it.

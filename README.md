@@ -70,6 +70,7 @@ Apart from a household's answer and putting someone on the roster, the game isn'
 ## What's only tested
 - That the diary is true. Generated games are audited week by week, against books kept from the diary. The books cover every farm's stages, who turned up, the move that was typed, lessons and loans, each booking and calling off, and the week and work of each favor and absence that a household remembers. They also check that nobody pleads a chore after you've ended it, or has it again the next week.
 - That you're shown the truth: the words of each kind of entry and refusal, each page of the diary, the board, the list of neighbors, the `farm` screen, and that `ask` foretells what a call brings.
+- That a hint about a job leads to the work, or to what stands in its way.
 - That a full crew is found whenever the willing could make one.
 - That the farm can be finished after a bad start, even one that leaves you owing every household.
 - That a command with a word too many, or a word cut too short, isn't taken for a move.

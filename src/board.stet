@@ -113,6 +113,8 @@ pub fn explain(obstacle: Obstacle) -> Text {
       "{capitalized(name(neighbor))} have no use for a {tool.name} just now."
     :not_yours(job) => "The {job.noun} isn't one of your farm's jobs."
     :needs_no_party(stage) => "You need no party to {stage.task}. Try: home {stage.job.name}"
+    :home_work_after(stage, week) =>
+      "You need no party to {stage.task}. Do it at home after week {week}."
     :booked_for(booked) => booked
       .map(booking => "{capitalized(booking.stage.task)}: booked for {wording.date(booking)}.")
       .join(" ")

@@ -36,7 +36,9 @@ test reply_in_week {
   3, "book well 6 mon; book hay 6 tue"                   => "Week 6 is booked already."
   3, "book well 6 mon; book well 5 tue"                  => "That has to come after week 6."
   1, "book field 2 mon"                                  => "You need no party to grub out the brush. Try: home field"
-  1, "book well 2 mon; book well 3 mon; book well 4 mon" => "You need no party to build the windlass. Try: home well"
+  1, "book well 2 mon; book well 3 mon; book well 4 mon" => "You need no party to build the windlass. Do it at home after week 3."
+  2, "book well 3 mon; book hay 6 mon; book well 4 mon; book well 5 mon" => "You need no party to build the windlass. Do it at home after week 4."
+  1, "call well; book well 3 mon; cancel well; call well; book well 4 mon" => "You need no party to build the windlass. Try: home well"
   1, "book wheat 2 mon"                                  => "The field has to be finished first."
   1, "home field; book field 3 mon; book field 4 mon; book wheat 5 mon" => "The field has to be finished first."
   1, "book roof 2 mon"                                   => "The roof isn't one of your farm's jobs."
@@ -59,8 +61,8 @@ test "each booking is for the job's next stage, in season then, and other jobs c
   expect village.week() == 5
 }
 
-test "before its week, a call or an ask only says when the job is booked" {
-  line = each("call hay", "call hay mon", "call hay holt", "ask hay")
+test "before its week, a call, an ask or work at home only says when the job is booked" {
+  line = each("call hay", "call hay mon", "call hay holt", "ask hay", "home hay")
   expect reply_in_week(4, "book hay 6 tue; book hay 7 wed; {line}")
     == "Mow the meadow: booked for Tue of week 6. Stack the hay: booked for Wed of week 7."
 }

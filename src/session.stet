@@ -113,7 +113,7 @@ fn work_at_home(edit village: Village, chosen: Job?) -> Text {
       "",
       "No stage can be done alone just now. You could make a tool that you lack (see: farm), or potter about the yard (rest).",
     )
-  stage = village.open_stage(job)
+  stage = village.unbooked_stage(job)
   if not stage.is_solo() {
     return paragraph(
       "",
@@ -162,9 +162,10 @@ fn call_party(edit village: Village, job: Job, chosen: Day?, named: [Household])
 
   best = best_party(village, stage, asked)
   if not best.is_full() {
+    purpose = if named.is_empty() { "To hear why" } else { "To see who else would come" }
     return paragraph(
       "",
-      "On the best day you'd be short of {wording.places(best.missing)}, so you hold off. To hear why: ask {job.name}. To go ahead anyway, name a day.",
+      "On the best day you'd be short of {wording.places(best.missing)}, so you hold off. {purpose}: ask {job.name}. To go ahead anyway, name a day.",
     )
   }
 

@@ -36,7 +36,8 @@ pub type Obstacle =
   | tool_is(Tool, Whereabouts)
   | not_wanted(Tool, Household)
   | needs_no_party(Stage)
-  | booked_for(List<Booking>)  // all of the job's bookings
+  | home_work_after(Stage, Week)  // the job's last booked week
+  | booked_for(List<Booking>)     // all of the job's bookings
   | week_is_booked(Job)
   | out_of_reach
   | week_taken(Week)
@@ -168,7 +169,11 @@ fn Village.stage_to_book(self, job: Job, week: Week) -> Stage {
   next = @next_stage(job)
   left = job.stages().filter(stage => not stage.comes_before(next))
   stage = left.get(booked.size) else fail Obstacle.all_booked(job)
-  if stage.is_solo() { fail Obstacle.needs_no_party(stage) }
+  if stage.is_solo() {
+    latest = booked.last() else fail Obstacle.needs_no_party(stage)
+    fail Obstacle.home_work_after(stage, latest.week)
+  }
+
   if not jobs.is_open(stage.window, calendar.season_of(week)) { fail Obstacle.out_of_season(stage) }
   if stage.is_too_late_in(week) { fail Obstacle.too_late_to_stack }
   stage
