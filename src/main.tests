@@ -218,3 +218,7 @@ test "hints allow for a job's bookings, and for the households that were named" 
     "call well ashby; book well 2 wed; book well 3 wed; book well 4 wed; home well",
   )
 }
+
+test "three letters are enough for with and week" with scenarios {
+  check_game("three_letters", 1, "call well wit brandt and corrigan; diary wee 1")
+}
