@@ -152,3 +152,33 @@ test "a booking takes one job, one week and one day" {
   )
   expect parse("book {words}") fails :misused(:book)
 }
+
+test "any word means the same when it's cut to three letters or more" {
+  lines: List<Text> = [
+    "home",
+    "rest",
+    "farm",
+    "neighbors",
+    "week",
+    "quit",
+    "ask well",
+    "cancel well",
+    "diary all",
+    "book the well on monday week 2 with ashby and holt",
+  ]
+  line = each(
+    lines
+      + Job.all.map(job => "home {job.name}")
+      + Day.all.map(day => "call well {day.name}")
+      + neighbors.map(neighbor => "help {neighbor.name}s")
+      + Tool.all.map(tool => "lend {tool.name} to holt")
+  )
+  words = line.words().map(word => copy word)
+  for at, word in words {
+    for letters in 3..=word.size {
+      var short = copy words
+      short[at] = word.first_bytes(letters)
+      expect parse(short.join(" ")) == parse(line)
+    }
+  }
+}
