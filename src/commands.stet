@@ -60,8 +60,13 @@ fn Words.count(self) -> Int {
   @jobs.size + @days.size + @households.size + @tools.size + @pages.size
 }
 
+// These may be typed anywhere after the verb, and mean nothing.
+const fillers: List<Text> = ["the", "to", "on", "and", "with", "week"]
+
 // Three letters are enough for any word.
-fn stands_for(word: Str, full: Str) -> Bool { word.size >= 3 and full.starts_with(word) }
+fn stands_for(word: Str, full: Str) -> Bool {
+  word == full or (word.size >= 3 and full.starts_with(word))
+}
 
 fn Words.add(edit self, word: Str) {
   if Job.all.first_where(job => stands_for(word, job.name)) is some(job) {
@@ -77,7 +82,7 @@ fn Words.add(edit self, word: Str) {
     @pages.push(:week(week))
   } else if word == "all" {
     @pages.push(:all)
-  } else if word is not "the" | "to" | "on" | "and" | "with" | "week" {
+  } else if not fillers.any(filler => stands_for(word, filler)) {
     fail Mistake.unknown_word(word)
   }
 }
