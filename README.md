@@ -59,7 +59,7 @@ Three things are only tested, whatever the rule:
 | 10. Trying a booking is free | A booking that's turned down changes nothing. Making one changes only the bookings and the diary, and so does calling off a job whose bookings were all made this week. | That this week's bookings still cost nothing to call off if the job also has an older one. |
 | 11. No blame for a fever | A household with a fever never counts as absent. If it began the week with one, nobody holds a new absence against it afterward, whatever you did that week, even nursing it. | That its debts stand, and that an earlier absence fades as usual. |
 | 12. A fever means no | A household with a fever says no to every party that it's asked to for this week. It gives the fever as its reason, unless it's on that day's roster already. It's in none of the crews that the neighbors announce, and promises you no week that its fever will last until. | That it can promise a later week while it's still ill. |
-| 13. Well before it comes | A fever never outlasts the week that its household expected, and is never followed straight away by another. By rule 12, any week that it promises is after that. | That the board then shows it to be well. |
+| 13. Well before it comes | A fever never outlasts the week that its household expected, and is never followed straight away by another. By rule 12, any week that it promises is after that. | That the board then shows it to be well, and that nursing ends a fever sooner. |
 | 14. The least offense | If any day gives a full crew, so does the best day, and by the game's own count of offense, no day with a full crew gives less. A booked party keeps its booked day. | That this count matches who then misses you, and how proud they are. How ties are broken. |
 
 Rule 8 comes before rule 12: a household that has promised a day comes even if it has caught a fever since.
@@ -73,7 +73,7 @@ Apart from a household's answer and putting someone on the roster, the game isn'
 - That a hint about a job leads to the work, or to what stands in its way.
 - That a full crew is found whenever the willing could make one.
 - That the farm can be finished after a bad start, even one that leaves you owing every household.
-- That a command with a word too many, or a word cut too short, isn't taken for a move.
+- That a command with a word too many, or a word cut too short, isn't taken for a move, and that three letters are enough for any word.
 - When memories fade, crops spoil and tools come back, and that the board warns you before a crop spoils.
 
 Nothing checks the picture on the `farm` screen, apart from its size.

@@ -233,6 +233,7 @@ pub fn Village.cancel(edit self, job: Job) {
   }
 
   claim @now.week == old @now.week and identical(@parties, old @parties)
+  claim identical(@now.chores, old @now.chores)
 
   // Bookings that were made this week cost nothing to call off.
   claim if (old @now.bookings).all(
