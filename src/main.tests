@@ -222,3 +222,68 @@ test "hints allow for a job's bookings, and for the households that were named" 
 test "three letters are enough for with and week" with scenarios {
   check_game("three_letters", 1, "call well wit brandt and corrigan; diary wee 1")
 }
+
+test "a tool is made once, lent for the chore that needs it, and brought back" with scenarios {
+  check_game(
+    "loans_and_tools",
+    1,
+    "lend spade eklund; lend ladder eklund; lend saw eklund; home barn; farm; home ladder; home ladder; rest; rest",
+  )
+}
+
+test "days at the neighbors' parties teach a trade" with scenarios {
+  check_game("lessons", 3, "help brandt; help eklund; help holt; farm")
+}
+
+test "each kind of mistake has its own answer" with scenarios {
+  check_game(
+    "mistakes",
+    1,
+    "dance; call barn sunday; call; call roof; call house; home well; ask field; diary; ?; quit; rest",
+  )
+}
+
+test "the best day takes two households on Saturday before three on Monday" with scenarios {
+  check_game(
+    "fewest_households",
+    6,
+    "home barn; ask barn; call barn; call well mon fairley; help corrigan; neighbors; diary fairley",
+  )
+}
+
+test "hay that isn't stacked is warned of, and spoils" with scenarios {
+  check_game("spoiled_hay", 1, "rest; rest; rest; rest; rest; call hay; rest; rest; rest; rest")
+}
+
+test "being let down lasts through the eight weeks that follow" with scenarios {
+  check_game(
+    "letdown_fades",
+    1,
+    "book well 3 wed; rest; cancel well; rest; rest; rest; rest; rest; rest; rest; rest; neighbors; rest; neighbors",
+  )
+}
+
+test "the board describes the earliest of the least short days, and a call the best"
+    with scenarios {
+  check_game(
+    "short_every_day",
+    16,
+    "home field; call field; call well; call well; home well; call field; ask field",
+  )
+}
+
+test "a whole game ends with the farm finished" with scenarios {
+  seasons = """
+    home field; call field; call field; call wheat; call well
+    help corrigan; lend spade brandt; call hay; lend saw fairley; call hay
+    help dunmore; help eklund; call wheat; call wheat; home barn
+    call barn; lend saw ashby; help brandt; help garner; call well
+    home well; home house; help corrigan; help dunmore; call barn
+    help garner; call house; home ladder; lend ladder eklund; call house
+    help brandt; call barn; help corrigan; help eklund; lend saw dunmore
+    lend spade garner; help eklund; lend ladder garner; help brandt; help dunmore
+    help fairley; lend ladder dunmore; lend saw brandt; help ashby; help eklund
+    help holt; call barn; lend saw holt; call house; home house
+    """
+  check_game("whole_game", 1, seasons)
+}
