@@ -2,6 +2,7 @@
 import ./bookings { Booking }
 import ./calendar { Day }
 import ./diary { Entry, Event }
+import ./helpers { goodwill }
 import ./jobs { Job, Stage }
 import ./memory { Absence, Help }
 import ./party { Party, crew_exists }
@@ -408,7 +409,7 @@ fn would_promise(village: Village, guest: Household, week: Int, day: Day) -> Boo
     0
   }
 
-  village.now.weigh(guest, :newcomer, none).total() > urgency
+  goodwill(village, guest) > urgency
 }
 
 // Checks a `book` that took the village from `before` to `after`.

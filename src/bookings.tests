@@ -1,25 +1,9 @@
 // Books parties as the player does, by typing.
 import random
+import ./helpers { goodwill, rest_until, say }
 import ./memory { Absence }
 import ./player
-import ./session
 import ./village { Village, beloved }
-import ./wording { unwrapped }
-
-// Types each line, and returns the last one's reply with its wrapping undone.
-fn say(edit village: Village, lines: Str) -> Text {
-  var reply = ""
-  for line in lines.split(';') { reply = session.respond(edit village, line).text }
-  unwrapped(reply)
-}
-
-fn goodwill(village: Village, neighbor: Household) -> Int {
-  village.now.weigh(neighbor, :newcomer, none).total()
-}
-
-fn rest_until(edit village: Village, week: Week) {
-  while village.week() < week { village.play(:rest) }
-}
 
 // The last line's reply, in that week of a village where everyone is willing.
 fn reply_in_week(week: Week, lines: Str) -> Text {

@@ -1,11 +1,12 @@
 // These tests run the real main on a simulated machine.
 import server/scenarios { run_command }
+import ./helpers { unwrapped }
 
 // What the game prints for these lines, with its wrapping undone.
 fn transcript(lines: Str, seed: Int = 1) -> Text {
   result = run_command("--seed {seed}", input: lines)
   expect result.exit_code == 0 and result.stderr == ""
-  result.stdout.words().list().join(" ")
+  unwrapped(result.stdout)
 }
 
 fn with_game(scene: fn()) { scenarios.run(main, autostart: false, scene) }

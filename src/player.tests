@@ -1,5 +1,6 @@
 // A sensible player for the tests, who goes only by what the screens show.
 import ./calendar { Day }
+import ./helpers { goodwill }
 import ./jobs { Job, Stage }
 import ./party { Party }
 import ./people { Household, neighbors }
@@ -44,7 +45,7 @@ pub fn next_line(village: Village) -> Text {
   }
 
   neighbor = neighbors.min_by(household => {
-    village.now.weigh(household, :newcomer, none).total() - 2 * favor_for(village, household).1
+    goodwill(village, household) - 2 * favor_for(village, household).1
   }) else panic("there are neighbors")
 
   favor_for(village, neighbor).0

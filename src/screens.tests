@@ -1,11 +1,11 @@
 // Reads the screens as the player does, and compares them with the village that they describe.
 import ./audit
 import ./diary { Event }
+import ./helpers { goodwill, unwrapped }
 import ./jobs { Job }
 import ./player
 import ./session
 import ./village { beloved, indebted_to_the_holts, indebted_to_the_hosts }
-import ./wording { unwrapped }
 
 // A village some way into a game, with a lazy week now and then to stir up some grudges.
 fn played(seed: Int, weeks: Int) -> Village {
@@ -237,7 +237,7 @@ fn prior_claim(village: Village, neighbor: Household, day: Day) -> Text? {
 fn check_makes_sense(said: [Text], village: Village, neighbor: Household, day: Day) {
   expect said.all(words => not words.contains("newcomer"))
   urgency = village.now.trouble_on(neighbor, day)?.urgency else 0
-  if village.now.weigh(neighbor, :newcomer, none).total() > urgency {
+  if goodwill(village, neighbor) > urgency {
     expect said.first() == prior_claim(village, neighbor, day).map(words => "\"{words}\"")
   } else {
     expect said is [words] and not words.contains("We've told")
@@ -334,7 +334,7 @@ test "the list of neighbors shows the favors and the absences that each remember
   for at, neighbor in neighbors {
     (account, _) = accounts[at + 1].cut('.')
     balance = memory.favors(:newcomer, neighbor) - memory.favors(neighbor, :newcomer)
-    expect account.starts_with("{village.now.weigh(neighbor, :newcomer, none).total()}:")
+    expect account.starts_with("{goodwill(village, neighbor)}:")
     expect account.contains("they owe you {balance}") == (balance > 0)
     expect account.contains("you owe them {-balance}") == (balance < 0)
     if memory.grudge(neighbor, :newcomer, village.week()) is some(absence) {

@@ -1,6 +1,7 @@
 import random
 import ./audit { Books }
 import ./diary { Event }
+import ./helpers { goodwill, rest_until, say }
 import ./player
 import ./shed { Tool }
 
@@ -18,21 +19,16 @@ test "a sensible player finishes the farm within four years, and the game ends" 
 
 test "the board warns of a crop that's about to spoil" {
   var village = Village(1)
-  for _ in 0..5 { _ = respond(edit village, "rest") }
-  expect not respond(edit village, "week").text.contains("spoils")
-  expect respond(edit village, "call hay").text
-    .words()
-    .list()
-    .join(" ")
-    .contains("The hay spoils unless it's done this summer!")
+  rest_until(edit village, 6)
+  expect not say(edit village, "week").contains("spoils")
+  expect say(edit village, "call hay").contains("The hay spoils unless it's done this summer!")
 }
 
 test "the board warns that hay mown in summer's last week would spoil" {
   var village = Village(1)
-  for _ in 0..9 { _ = respond(edit village, "rest") }
-  board_text = wording.unwrapped(respond(edit village, "week").text)
-  expect respond(edit village, "call hay").text.contains("Your hay was left too long")
-  expect board_text.contains("It's too late to stack it, so the hay would spoil!")
+  rest_until(edit village, 10)
+  expect say(edit village, "week").contains("It's too late to stack it, so the hay would spoil!")
+  expect say(edit village, "call hay").contains("Your hay was left too long")
 }
 
 test "a strange word can't send codes to the terminal" {
@@ -119,16 +115,20 @@ fn audited_turn(edit village: Village, edit books: Books, line: Str) {
   }
 }
 
+// Plays on sensibly, and audits each week, until the game is won.
+fn finish_farm(edit village: Village, edit books: Books, by_week: Int) {
+  while not village.is_won() {
+    expect village.week() < by_week
+    audited_turn(edit village, edit books, player.next_line(village))
+  }
+}
+
 test "any game keeps the rules, and can still be finished" (seed: u16, start: List<Typed>) {
   set_time_limit(120s)
   var village = Village(seed), books = Books.new(village)
   for typed in start { audited_turn(edit village, edit books, typed.line(village)) }
 
-  deadline = village.week() + 100
-  while not village.is_won() {
-    expect village.week() < deadline
-    audited_turn(edit village, edit books, player.next_line(village))
-  }
+  finish_farm(edit village, edit books, by_week: village.week() + 100)
 }
 
 // Generated lines seldom make a booking that stands, so this player tries several each week.
@@ -156,10 +156,7 @@ test "a game full of bookings and callings off keeps the rules, and can still be
   }
 
   expect village.diary.any(entry => entry.event is :booked(_))
-  while not village.is_won() {
-    expect village.week() < 145
-    audited_turn(edit village, edit books, player.next_line(village))
-  }
+  finish_farm(edit village, edit books, by_week: 145)
 }
 
 test "three years of taking and never giving can still be made good" {
@@ -173,10 +170,7 @@ test "three years of taking and never giving can still be made good" {
     audited_turn(edit village, edit books, "rest")
   }
 
-  while not village.is_won() {
-    expect village.week() < 160
-    audited_turn(edit village, edit books, player.next_line(village))
-  }
+  finish_farm(edit village, edit books, by_week: 160)
 }
 
 test "a player who owes every household, and has built nothing, can still finish" (seed: u16) {
@@ -201,10 +195,7 @@ test "a player who owes every household, and has built nothing, can still finish
 
   expect village.farm(:newcomer).done.is_empty()
   expect people.neighbors.all(neighbor => village.now.memory.owes(:newcomer, neighbor) > 0)
-  while not village.is_won() {
-    expect village.week() < 160
-    audited_turn(edit village, edit books, player.next_line(village))
-  }
+  finish_farm(edit village, edit books, by_week: 160)
 }
 
 test "looking around and talking nonsense change nothing" (seed: u16, nonsense: Text) {
@@ -236,10 +227,6 @@ test "no words after a verb for looking around make it take the week" {
       expect same.week() == 1
     }
   }
-}
-
-fn goodwill(village: Village, neighbor: Household) -> Int {
-  village.now.weigh(neighbor, :newcomer, none).total()
 }
 
 test "after a week of helping, nobody thinks less of the player than after a week of rest" (

@@ -1,4 +1,5 @@
 import ./answers { favors, fever_until, quiet_week }
+import ./helpers { rest_until }
 
 // A village in which every neighbor owes the player more than any chore could outweigh.
 pub fn beloved(seed: Int) -> Village {
@@ -26,7 +27,7 @@ pub fn indebted_to_the_hosts(
   sore: Set<Household>,
 ) -> Village {
   var village = beloved(seed)
-  village.rest_until(week)
+  rest_until(edit village, week)
   for host in village.parties.map(party => party.host) {
     if not spared.has(host) { village.now.record_help(host, :newcomer, favors(51)) }
     if sore.has(host) {
@@ -35,10 +36,6 @@ pub fn indebted_to_the_hosts(
   }
 
   village
-}
-
-fn Village.rest_until(edit self, week: Week) {
-  while @week() < week { @play(:rest) }
 }
 
 // Calls everyone, on a day when they'd make a full crew.
@@ -78,15 +75,15 @@ test "a job waits for its season, and for the job before it" {
 
 test "hay that's only mown spoils when summer ends, and stacked hay keeps for good" {
   var village = beloved(1)
-  village.rest_until(10)
+  rest_until(edit village, 10)
   village.advance(:hay)
   expect village.farm(:newcomer).next_stage(:hay) == :mow
   expect village.diary.has(Entry { week: 10, day: none, event: :spoiled(:newcomer, :hay) })
 
-  village.rest_until(29)
+  rest_until(edit village, 29)
   village.advance(:hay)
   village.advance(:hay)
-  village.rest_until(46)
+  rest_until(edit village, 46)
   expect village.open_stage(:hay) fails :finished(:hay)
 }
 
@@ -94,7 +91,7 @@ test "sown wheat stands until autumn ends" {
   var village = beloved(1)
   for _ in 0..3 { village.advance(:field) }
   village.advance(:wheat)
-  village.rest_until(15)
+  rest_until(edit village, 15)
   expect village.open_stage(:wheat) == :reap
   village.play(:rest)
   expect village.farm(:newcomer).next_stage(:wheat) == :sow
@@ -110,7 +107,7 @@ fn Village.outcomes_in(self, year: Int) -> List<Bool> {
 
 test "the neighbors go on building, year after year" (seed: u16) {
   var village = Village(seed)
-  village.rest_until(101)
+  rest_until(edit village, 101)
   years = [1, 2, 3, 4, 5].map(year => village.outcomes_in(year))
   fewest = if seed == 39383 { 4 } else { 5 }  // Its fifth year is spent one thatcher short.
   expect years.all(
@@ -123,7 +120,7 @@ test "the neighbors go on building, year after year" (seed: u16) {
 // Many parties go ahead one place short, and an idle player never fills that place.
 test "a village recovers from a lean year" {
   var village = Village(each(1409, 4773, 16202, 39383))
-  village.rest_until(121)
+  rest_until(edit village, 121)
   expect village.outcomes_in(5).count(is_built => is_built) < 15
   expect village.outcomes_in(6).count(is_built => is_built) >= 15
 }
@@ -280,7 +277,7 @@ test "a loan ends the chore and earns three favors, and the tool is gone for fou
   village.play(:lend(:saw, busy))
   expect village.now.memory.owes(busy, :newcomer) == 3 and not village.now.chores.has(busy)
 
-  village.rest_until(4)
+  rest_until(edit village, 4)
   expect village.play(:lend(:saw, busy)) fails :tool_is(:saw, :lent(_, 5))
   expect village.play(:work(:barn, :monday, [])) fails :tool_is(:saw, :lent(_, 5))
   village.play(:rest)

@@ -1,11 +1,9 @@
 import ./answers { favors, fever_until, quiet_week }
+import ./helpers { unwrapped }
 import ./memory { Absence }
 import ./jobs { Stage }
 import ./party { Invitation, muster }
 import ./people { Person, neighbors }
-
-// The text with its wrapping undone.
-pub fn unwrapped(text: Str) -> Text { text.words().list().join(" ") }
 
 test "each refusal names the commitment or the memory behind it" {
   shift = Shift { person: :abel, day: :monday, farm: :holt, task: :stage(:mow) }
