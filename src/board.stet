@@ -82,12 +82,14 @@ fn prospect(village: Village, job: Job) -> Text {
   task = capitalized(stage.task)
   if stage.is_solo() { return "{task}: you can do it at home." }
 
-  parties = Day.all.map(day => village.sound_out(stage, day, neighbors))
+  parties = village.sound_out_each_day(stage, neighbors)
   good_days = parties.filter(party => party.is_full()).map(party => copy party.day.short)
   if good_days.size == Day.all.size { return "{task}: a full crew would come any day." }
   if not good_days.is_empty() { return "{task}: a full crew would come {listed(good_days)}." }
-  best = parties.min_by(party => party.missing.size) else panic("a week has days")
-  "{task}: short of {places(best.missing)}."
+
+  // This needn't be the best day, so a call may be short of as many people in other trades.
+  least_short = parties.min_by(party => party.missing.size) else panic("a week has days")
+  "{task}: short of {places(least_short.missing)}."
 }
 
 fn warning(village: Village, job: Job) -> Text {

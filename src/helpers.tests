@@ -1,5 +1,9 @@
 // What several files of tests use to play the game and to read its replies.
-import ./calendar { Week }
+import ./audit
+import ./calendar { Day, Week }
+import ./diary { Entry }
+import ./jobs { Job }
+import ./party { Party }
 import ./people { Household }
 import ./session
 import ./village { Village }
@@ -21,4 +25,22 @@ pub fn rest_until(edit village: Village, week: Week) {
 // The neighbor's goodwill toward the player.
 pub fn goodwill(village: Village, neighbor: Household) -> Int {
   village.now.weigh(neighbor, :newcomer, none).total()
+}
+
+// The diary's entries for the week, if the player types this line.
+pub fn entries_after(village: Village, line: Str) -> List<Entry> {
+  var later = copy village
+  _ = session.respond(edit later, line)
+  copy later.diary[village.diary.size..]
+}
+
+// What really happens if the player calls everyone on that day.
+pub fn called(village: Village, job: Job, day: Day) -> Party {
+  :work(party, _) = audit.players_deed(entries_after(village, "call {job.name} {day.name}"))
+    else panic("a named day always goes ahead")
+  party
+}
+
+pub fn jobs_for_a_party(village: Village) -> List<Job> {
+  jobs.farm_jobs.filter(job => (not village.open_stage(job).is_solo()) catch _ { false })
 }

@@ -1,16 +1,9 @@
 // A sensible player for the tests, who goes only by what the screens show.
-import ./calendar { Day }
 import ./helpers { goodwill }
-import ./jobs { Job, Stage }
-import ./party { Party }
+import ./jobs { Job }
 import ./people { Household, neighbors }
 import ./shed
 import ./village { Village }
-
-fn best_party(village: Village, stage: Stage) -> Party {
-  Day.all.map(day => village.sound_out(stage, day, neighbors)).min_by(party => party.missing.size)
-    else panic("a week has days")
-}
 
 // The way to do this neighbor a favor, and roughly what it's worth.
 fn favor_for(village: Village, neighbor: Household) -> (Text, Int) {
@@ -36,7 +29,10 @@ pub fn next_line(village: Village) -> Text {
 
   for stage in open {
     if stage.is_solo() { return "home {stage.job.name}" }
-    if best_party(village, stage).is_full() { return "call {stage.job.name}" }
+    if village.sound_out_each_day(stage, neighbors).any(party => party.is_full()) {
+      return "call {stage.job.name}"
+    }
+
     if stage.job.kind == :crop { break }  // Goodwill is saved for the crop.
   }
 

@@ -17,7 +17,7 @@ pub fn soundings(village: Village, stage: Stage) -> Text {
     return "You can {stage.task} by yourself. Try: home {stage.job.name}\n"
   }
 
-  parties = Day.all.map(day => village.sound_out(stage, day, neighbors))
+  parties = village.sound_out_each_day(stage, neighbors)
   var rows: List<List<Text>> = [[""]]
   for day in Day.all { rows[0].push(day.short) }
   for neighbor in neighbors {

@@ -1,12 +1,12 @@
 // Answers each line that the player types. Only `take_turn` lets a week pass.
 import printf
 import unicode
+import ./best_day { best_party }
 import ./board
 import ./calendar { Day }
 import ./commands { Command, Mistake, Verb }
 import ./diary { Entry }
-import ./jobs { Job, Stage }
-import ./party { Party }
+import ./jobs { Job }
 import ./people { Household }
 import ./prose { paragraph }
 import ./screens
@@ -122,29 +122,6 @@ fn work_at_home(edit village: Village, chosen: Job?) -> Text {
   }
 
   take_turn(edit village, :work(job, :monday, []))
-}
-
-// How much the hosts who'd miss the player would mind. The player's own party on this day is an
-// excuse only for theirs on the same day.
-fn offense(village: Village, day: Day) -> Int {
-  village.parties
-    .filter(party => party.day != day and party.expects(village.now, :newcomer))
-    .sum(party => party.host.temper.hurt)
-}
-
-// The party on the best day. Among equals, that's the earliest.
-fn best_party(village: Village, stage: Stage, asked: [Household]) -> Party {
-  // If any day gives a full crew, so does this one, and it offends the hosts no more.
-  claim every day: Day {
-    if village.sound_out(stage, day, asked).is_full() {
-      result.is_full() and offense(village, result.day) <= offense(village, day)
-    }
-  }
-
-  Day.all
-      .map(day => village.sound_out(stage, day, asked))
-      .min_by(party => (party.missing.size, offense(village, party.day), party.guests().size))
-    else panic("a week has days")
 }
 
 // With no day given, this picks the best one, and won't waste the week on a short crew.

@@ -141,6 +141,11 @@ pub fn Village.sound_out(self, stage: Stage, day: Day, asked: [Household]) -> Pa
   muster(@now, Invitation { host: :newcomer, stage, day }, asked, @trades.learned())
 }
 
+// The party that each day would give, from Monday to Saturday.
+pub fn Village.sound_out_each_day(self, stage: Stage, asked: [Household]) -> List<Party> {
+  Day.all.map(day => @sound_out(stage, day, asked))
+}
+
 // Earliest first.
 pub fn Village.bookings_for(self, job: Job) -> List<Booking> {
   @now.bookings.filter(booking => booking.stage.job == job)
