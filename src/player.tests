@@ -4,6 +4,7 @@ import ./jobs { Job }
 import ./people { Household, neighbors }
 import ./shed
 import ./village { Village }
+import ./calendar
 
 // The way to do this neighbor a favor, and roughly what it's worth.
 fn favor_for(village: Village, neighbor: Household) -> (Text, Int) {
@@ -29,7 +30,7 @@ pub fn next_line(village: Village) -> Text {
 
   for stage in open {
     if stage.is_solo() { return "home {stage.job.name}" }
-    if village.sound_out_each_day(stage, neighbors).any(party => party.is_full()) {
+    if calendar.Day.all.any(day => village.sound_out(stage, day, neighbors).is_full()) {
       return "call {stage.job.name}"
     }
 
