@@ -6,8 +6,8 @@ import ./party { Party }
 import ./people { neighbors }
 import ./prose { capitalized, listed, paragraph }
 import ./shed
-import ./village { Obstacle, Village }
-import ./wording { name, places }
+import ./village { Village }
+import ./wording { explain, name, places }
 
 pub fn show(village: Village) -> Text {
   var text = heading(village)
@@ -100,32 +100,4 @@ fn warning(village: Village, job: Job) -> Text {
 
   if not farm.spoils_after(job, village.season()) { return "" }
   " The {job.noun} spoils unless it's done this {village.season().name}!"
-}
-
-pub fn explain(obstacle: Obstacle) -> Text {
-  match obstacle {
-    :finished(job) => "Your {job.noun} is done already."
-    :waits_for(_, earlier) => "The {earlier.noun} has to be finished first."
-    :out_of_season(stage) => "{capitalized(stage.task)}: only {stage.window.phrase}."
-    :tool_is(tool, :unmade) => "You need a {tool.name} first. To make one: home {tool.name}"
-    :tool_is(tool, :at_home) => "You have a {tool.name} already."
-    :tool_is(tool, :lent(borrower, week)) =>
-      "Your {tool.name} is with {name(borrower)} until week {week}."
-    :not_wanted(tool, neighbor) =>
-      "{capitalized(name(neighbor))} have no use for a {tool.name} just now."
-    :not_yours(job) => "The {job.noun} isn't one of your farm's jobs."
-    :needs_no_party(stage) => "You need no party to {stage.task}. Try: home {stage.job.name}"
-    :home_work_after(stage, week) =>
-      "You need no party to {stage.task}. Do it at home after week {week}."
-    :booked_for(booked) => booked
-      .map(booking => "{capitalized(booking.stage.task)}: booked for {wording.date(booking)}.")
-      .join(" ")
-    :week_is_booked(job) => "This week is booked. Type: call {job.name}, or cancel {job.name}"
-    :nothing_booked(job) => "Nothing is booked for the {job.noun}."
-    :out_of_reach => "You can only book one to four weeks ahead."
-    :week_taken(week) => "Week {week} is booked already."
-    :not_after(week) => "That has to come after week {week}."
-    :all_booked(job) => "All that's left of the {job.noun} is booked already."
-    :too_late_to_stack => "That would be too late to stack it, so the hay would spoil."
-  }
 }

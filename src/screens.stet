@@ -128,7 +128,7 @@ pub fn diary_page(village: Village, page: Page) -> Text {
       text += "Week {entry.week}, {calendar.season_of(entry.week).name} of year {calendar.year_of(entry.week)}\n"
     }
 
-    text += wording.entry(entry, false)
+    text += wording.entry(entry, :full)
   }
 
   text

@@ -32,7 +32,7 @@ fn page_of(entries: [Entry], weeks: Int) -> Text {
     if written.is_empty() { continue }
     season = ["spring", "summer", "autumn", "winter"][(week - 1) / 5 % 4]
     text += "Week {week}, {season} of year {(week + 19) / 20}\n"
-    for entry in written { text += wording.entry(entry, false) }
+    for entry in written { text += wording.entry(entry, :full) }
   }
 
   if text.is_empty() { "The diary has nothing on that yet.\n" } else { text }
@@ -89,7 +89,7 @@ fn latest_day(text: Str) -> Text {
 fn check_days(page: Str, entries: [Entry]) {
   var read_so_far = "", rest = page
   for entry in entries {
-    written = wording.entry(entry, false)
+    written = wording.entry(entry, :full)
     (skipped, some(after)) = rest.cut_text(written) else panic("the page lacks an entry")
     read_so_far += "{skipped}{written}"
     rest = after

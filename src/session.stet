@@ -11,7 +11,7 @@ import ./people { Household }
 import ./prose { paragraph }
 import ./screens
 import ./village { Move, Obstacle, ShortCrew, Village }
-import ./wording
+import ./wording { Detail }
 
 pub data Response { text: Text, is_last: Bool = false }
 
@@ -70,7 +70,7 @@ pub fn respond(edit village: Village, line: Str) -> Response {
     return Response { text: paragraph("", correction(mistake)) }
   }
 
-  text = obey(edit village, command) catch obstacle { paragraph("", board.explain(obstacle)) }
+  text = obey(edit village, command) catch obstacle { paragraph("", wording.explain(obstacle)) }
   Response { text, is_last: command == :quit or village.is_won() }
 }
 
@@ -155,25 +155,26 @@ fn book_party(edit village: Village, job: Job, week: Int, day: Day, asked: [Hous
       + wording.refusals(party, "  - ")
   }
 
-  paragraph("", wording.sentence(:booked(booking), false))
+  paragraph("", wording.sentence(:booked(booking), :full))
 }
 
 fn call_off(edit village: Village, job: Job) -> Text {
   known = village.diary.size
   village.cancel(job)
-  village.diary[known..].map(entry => paragraph("", wording.sentence(entry.event, false))).join("")
+  village.diary[known..].map(entry => paragraph("", wording.sentence(entry.event, :full))).join("")
 }
 
 // Only the parties that the player was at are told in full.
-fn is_told_briefly(entry: Entry) -> Bool {
-  entry.event is :work(party, _) and party.crew.all(shift => shift.person != :you)
+fn detail_in_news(entry: Entry) -> Detail {
+  was_away = entry.event is :work(party, _) and party.crew.all(shift => shift.person != :you)
+  if was_away { :brief } else { :full }
 }
 
 fn take_turn(edit village: Village, move: Move) -> Text {
   week = village.week()
   known = village.diary.size
   village.play(move)
-  news = village.diary[known..].map(entry => wording.entry(entry, is_told_briefly(entry)))
+  news = village.diary[known..].map(entry => wording.entry(entry, detail_in_news(entry)))
   next = if village.is_won() { screens.epilogue(village) } else { board.show(village) }
   "\nFrom the village diary, week {week}\n{news.join("")}{next}"
 }

@@ -88,7 +88,7 @@ fn is_record_of(command: Command, deed: Event, is_booked: Bool) -> Bool {
 fn check_news(text: Str, week: Int, entries: [Entry]) {
   news = entries.map(entry => {
     was_away = entry.event is :work(party, _) and not party.crew.any(shift => shift.person == :you)
-    wording.entry(entry, was_away)
+    wording.entry(entry, if was_away { :brief } else { :full })
   })
 
   expect text.starts_with("\nFrom the village diary, week {week}\n{news.join("")}\n")

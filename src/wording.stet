@@ -1,4 +1,4 @@
-// Puts refusals and diary entries into words.
+// Puts refusals, diary entries and obstacles into words.
 import ./answers { Refusal }
 import ./bookings { Booking }
 import ./diary { Entry, Event }
@@ -6,6 +6,10 @@ import ./party { Party }
 import ./people { Household, Skill }
 import ./prose { capitalized, listed, paragraph }
 import ./roster { Shift, Task }
+import ./village { Obstacle }
+
+// How a party is told. A brief telling names households and not people, and leaves out who refused.
+pub type Detail = full | brief
 
 // Both forms take a plural verb, so one sentence fits the player and a neighbor alike.
 pub fn name(household: Household) -> Text {
@@ -95,7 +99,7 @@ fn attendance(crew: [Shift]) -> Text {
   groups.join("; ")
 }
 
-fn work(party: Party, is_built: Bool, is_brief: Bool) -> Text {
+fn work(party: Party, is_built: Bool, detail: Detail) -> Text {
   host = capitalized(name(party.host))
   outcome = if is_built {
     "{party.stage.outcome}."
@@ -107,7 +111,7 @@ fn work(party: Party, is_built: Bool, is_brief: Bool) -> Text {
     return "{host} worked at home to {party.stage.task}. {outcome}"
   }
 
-  came = if is_brief and not party.guests().is_empty() {
+  came = if detail == :brief and not party.guests().is_empty() {
     ", with {names(party.guests())}."
   } else {
     ". Turned up: {attendance(party.crew)}."
@@ -116,9 +120,9 @@ fn work(party: Party, is_built: Bool, is_brief: Bool) -> Text {
   "{host} called a party to {party.stage.task}{came} {outcome}"
 }
 
-pub fn sentence(event: Event, is_brief: Bool) -> Text {
+pub fn sentence(event: Event, detail: Detail) -> Text {
   match event {
-    :work(party, is_built) => work(party, is_built, is_brief)
+    :work(party, is_built) => work(party, is_built, detail)
     :helped(neighbor, task) => "You went over to {name(neighbor)} to {purpose(task)}."
     :remembered(neighbor, favors, owes) => "{capitalized(name(neighbor))} count that as {favors.with_noun("favor", "favors")}, so {standing(owes)}."
     :lesson(trade, false) =>
@@ -141,13 +145,12 @@ pub fn sentence(event: Event, is_brief: Bool) -> Text {
   }
 }
 
-// A brief entry names households and not people, and leaves out who refused.
-pub fn entry(written: Entry, is_brief: Bool) -> Text {
+pub fn entry(written: Entry, detail: Detail) -> Text {
   // No page shows these without the player's deed just above them, which has the day.
   is_sequel = written.event is :remembered(_, _, _) | :lesson(_, _)
   day = if is_sequel { "" } else { written.day?.short else "" }
-  var text = paragraph("  {day.pad_end(5)}", sentence(written.event, is_brief))
-  if not is_brief and written.event is :work(party, _) { text += refusals(party, "       - ") }
+  var text = paragraph("  {day.pad_end(5)}", sentence(written.event, detail))
+  if detail == :full and written.event is :work(party, _) { text += refusals(party, "       - ") }
   text
 }
 
@@ -163,4 +166,33 @@ pub fn refusals(party: Party, label: Str) -> Text {
   }
 
   text
+}
+
+// Why a move or a booking can't be made.
+pub fn explain(obstacle: Obstacle) -> Text {
+  match obstacle {
+    :finished(job) => "Your {job.noun} is done already."
+    :waits_for(_, earlier) => "The {earlier.noun} has to be finished first."
+    :out_of_season(stage) => "{capitalized(stage.task)}: only {stage.window.phrase}."
+    :tool_is(tool, :unmade) => "You need a {tool.name} first. To make one: home {tool.name}"
+    :tool_is(tool, :at_home) => "You have a {tool.name} already."
+    :tool_is(tool, :lent(borrower, week)) =>
+      "Your {tool.name} is with {name(borrower)} until week {week}."
+    :not_wanted(tool, neighbor) =>
+      "{capitalized(name(neighbor))} have no use for a {tool.name} just now."
+    :not_yours(job) => "The {job.noun} isn't one of your farm's jobs."
+    :needs_no_party(stage) => "You need no party to {stage.task}. Try: home {stage.job.name}"
+    :home_work_after(stage, week) =>
+      "You need no party to {stage.task}. Do it at home after week {week}."
+    :booked_for(booked) => booked
+      .map(booking => "{capitalized(booking.stage.task)}: booked for {date(booking)}.")
+      .join(" ")
+    :week_is_booked(job) => "This week is booked. Type: call {job.name}, or cancel {job.name}"
+    :nothing_booked(job) => "Nothing is booked for the {job.noun}."
+    :out_of_reach => "You can only book one to four weeks ahead."
+    :week_taken(week) => "Week {week} is booked already."
+    :not_after(week) => "That has to come after week {week}."
+    :all_booked(job) => "All that's left of the {job.noun} is booked already."
+    :too_late_to_stack => "That would be too late to stack it, so the hay would spoil."
+  }
 }

@@ -43,16 +43,16 @@ test "an entry says who turned up, what was missing and who refused" {
     [],
   )
   written = Entry { week: 5, day: :monday, event: :work(party, false) }
-  expect entry(written, false).lines() == [
+  expect entry(written, :full).lines() == [
     "  Mon  You called a party to line the well. Turned up: you; Bruno (mason),",
     "       Berta (teamster) and Ben Brandt. Nothing got done, for want of 1 mason.",
     "       - The Garners said no: \"There's fever in the house.\"",
   ]
-  expect entry(written, true).contains("line the well, with the Brandts.")
+  expect entry(written, :brief).contains("line the well, with the Brandts.")
 }
 
 fn told(event: Event) -> Text {
-  unwrapped(entry(Entry { week: 5, day: :friday, event }, false))
+  unwrapped(entry(Entry { week: 5, day: :friday, event }, :full))
 }
 
 test told {
@@ -115,7 +115,7 @@ test "any party's entry names its host, its work, and just those who came or ref
 
   expect not came.contains("(hand)")
   brief =
-    unwrapped(entry(Entry { week: 5, day: :friday, event: :work(party, party.is_full()) }, true))
+    unwrapped(entry(Entry { week: 5, day: :friday, event: :work(party, party.is_full()) }, :brief))
   for guest in neighbors.filter(neighbor => neighbor != host) {
     expect brief.contains(guest.surname) == party.crew.any(shift => shift.person.household == guest)
     expect outcome.contains(guest.surname) == unwilling.has(guest)
