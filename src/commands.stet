@@ -22,22 +22,20 @@ pub type Command =
   | instructions
   | quit
 
-// Those before `book` take a week.
-pub table Verb | usage: Str                    | meaning: Str {
-  home         | "home [JOB or TOOL]"          | "do a one-person stage, or make a tool"
-  lend         | "lend TOOL NAME"              | "lend the tool that a neighbor's chore needs"
-  call         | "call JOB [DAY] [NAME...]"    | "call a work party, of everyone or those named"
-  help         | "help NAME"                   | "join their party, or help with their chores"
-  rest         | "rest"                        | "let the week go by"
-  book         | "book JOB WEEK DAY [NAME...]" | "get a crew's word for a coming week"
-  cancel       | "cancel JOB"                  | "call off that job's booked parties"
-  ask          | "ask JOB"                     | "find out who would come, and why not"
-  farm         | "farm"                        | "see your farm, and what each stage needs"
-  neighbors    | "neighbors"                   | "see their trades, their kin and their goodwill"
-  diary        | "diary [WEEK, NAME or all]"   | "read the village diary"
-  week         | "week"                        | "see this week's news again"
-
-  quit         | "quit"                        | "leave the village"
+pub table Verb | takes_week: Bool | usage: Str                    | meaning: Str {
+  home         | true             | "home [JOB or TOOL]"          | "do a one-person stage, or make a tool"
+  lend         | true             | "lend TOOL NAME"              | "lend the tool that a neighbor's chore needs"
+  call         | true             | "call JOB [DAY] [NAME...]"    | "call a work party, of everyone or those named"
+  help         | true             | "help NAME"                   | "join their party, or help with their chores"
+  rest         | true             | "rest"                        | "let the week go by"
+  book         | false            | "book JOB WEEK DAY [NAME...]" | "get a crew's word for a coming week"
+  cancel       | false            | "cancel JOB"                  | "call off that job's booked parties"
+  ask          | false            | "ask JOB"                     | "find out who would come, and why not"
+  farm         | false            | "farm"                        | "see your farm, and what each stage needs"
+  neighbors    | false            | "neighbors"                   | "see their trades, their kin and their goodwill"
+  diary        | false            | "diary [WEEK, NAME or all]"   | "read the village diary"
+  week         | false            | "week"                        | "see this week's news again"
+  quit         | false            | "quit"                        | "leave the village"
 }
 
 // Everyone is asked, unless some are named.
@@ -53,11 +51,12 @@ data Words {
   days: List<Day> = [],
   households: List<Household> = [],
   tools: List<Tool> = [],
-  pages: List<Page> = [],
+  weeks: List<Int> = [],
+  alls: Size = 0,  // how often "all" was typed
 }
 
 fn Words.count(self) -> Int {
-  @jobs.size + @days.size + @households.size + @tools.size + @pages.size
+  @jobs.size + @days.size + @households.size + @tools.size + @weeks.size + @alls
 }
 
 // These may be typed anywhere after the verb, and mean nothing.
@@ -79,9 +78,9 @@ fn Words.add(edit self, word: Str) {
   } else if Tool.all.first_where(tool => stands_for(word, tool.name)) is some(tool) {
     @tools.push(tool)
   } else if word.to_int() is some(week) {
-    @pages.push(:week(week))
+    @weeks.push(week)
   } else if word == "all" {
-    @pages.push(:all)
+    @alls += 1
   } else if not fillers.any(filler => stands_for(word, filler)) {
     fail Mistake.unknown_word(word)
   }
@@ -104,19 +103,20 @@ pub fn parse(line: Str) -> Command {
     :call
       if words.jobs.size == 1
         and words.days.size <= 1
-        and words.tools.size + words.pages.size == 0 =>
+        and words.tools.size + words.weeks.size + words.alls == 0 =>
           :call(words.jobs[0], words.days.first(), words.households)
     :book
-      if words.jobs.size == words.days.size == 1
-        and words.tools.is_empty()
-        and words.pages is [:week(week)] =>
-          :book(words.jobs[0], week, words.days[0], words.households)
+      if words.jobs.size == words.weeks.size == words.days.size == 1
+        and words.tools.size + words.alls == 0 =>
+          :book(words.jobs[0], words.weeks[0], words.days[0], words.households)
     :cancel if words.count() == words.jobs.size == 1 => :cancel(words.jobs[0])
     :rest if words.count() == 0 => :rest
     :ask if words.count() == words.jobs.size == 1 => :ask(words.jobs[0])
     :farm if words.count() == 0 => :farm
     :neighbors if words.count() == 0 => :neighbors
-    :diary if words.count() == words.pages.size <= 1 => :diary(words.pages.first() else Page.latest)
+    :diary if words.count() == 0 => :diary(:latest)
+    :diary if words.count() == words.weeks.size == 1 => :diary(:week(words.weeks[0]))
+    :diary if words.count() == words.alls == 1 => :diary(:all)
     :diary if words.count() == words.households.size == 1 => :diary(:about(words.households[0]))
     :week if words.count() == 0 => :board
     :help if words.count() == 0 => :instructions
@@ -135,6 +135,7 @@ expect parse("home") == :home(none) and parse("hom fie") == :home(:field) and pa
 expect parse("help the Holts") == :help(:holt) and parse("help") == :instructions
 expect parse("lend saw to ashbys") == :lend(:saw, :ashby) and parse("home ladder") == :make(:ladder)
 expect parse("diary week 7") == :diary(:week(7)) and parse("diary holt") == :diary(:about(:holt))
+expect parse("diary") == :diary(:latest) and parse("diary all") == :diary(:all)
 expect parse("dance") fails :unknown_verb
 expect parse("call barn sunday") fails :unknown_word("sunday")
 expect parse("call barn well") fails :misused(:call)
@@ -150,12 +151,19 @@ test "a booking takes one job, one week and one day" {
     "well 2",
     "2 mon",
     "well all mon",
+    "well 2 all mon",
     "well 2 3 mon",
     "well 2 mon tue",
     "well hay 2 mon",
     "well 2 mon saw",
   )
   expect parse("book {words}") fails :misused(:book)
+}
+
+test "the diary opens at one page" {
+  expect parse("diary {each("1 2", "1 all", "all all", "holt 1", "holt all")}") fails :misused(
+    :diary
+  )
 }
 
 test "any word means the same when it's cut to three letters or more" {

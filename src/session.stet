@@ -28,10 +28,14 @@ pub fn welcome(village: Village) -> Text {
 }
 
 fn instructions() -> Text {
+  // The verbs are laid out as one table, so that both lists have the same columns.
   rows = Verb.all.map(verb => ["  {verb.usage}", "{verb.meaning}"].map(cell => copy cell))
-  lines = unicode.format_table(rows, []).lines().map(line => "{line}\n")
-  looking = Int(Verb.book)
-  "Each of these takes the week:\n{lines[..looking].join("")}These take no time:\n{lines[looking..].join("")}"
+  var moves = "Each of these takes the week:\n", others = "These take no time:\n"
+  for at, line in unicode.format_table(rows, []).lines() {
+    if Verb.all[at].takes_week { moves += "{line}\n" } else { others += "{line}\n" }
+  }
+
+  moves + others
 }
 
 spec fn is_looking_around(command: Command) -> Bool {
