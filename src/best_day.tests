@@ -45,7 +45,7 @@ test "a call with no day takes the full crew that offends least, whichever hosts
 // The villages above only have a well to dig. Crews differ in size for the barn's timbers.
 test "a call with no day takes the full crew that offends least, then the smallest, then the first" {
   var village = Village(each(1..=6))
-  _ = say(edit village, "home barn")
+  _ = say(edit village, each("home field", "home barn"))
   for _ in 0..30 {
     check_best_day(village)
     _ = say(edit village, player.next_line(village))

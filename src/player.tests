@@ -1,10 +1,10 @@
 // A sensible player for the tests, who goes only by what the screens show.
+import ./calendar { Day }
 import ./helpers { goodwill }
 import ./jobs { Job }
 import ./people { Household, neighbors }
 import ./shed
 import ./village { Village }
-import ./calendar
 
 // The way to do this neighbor a favor, and roughly what it's worth.
 fn favor_for(village: Village, neighbor: Household) -> (Text, Int) {
@@ -30,7 +30,7 @@ pub fn next_line(village: Village) -> Text {
 
   for stage in open {
     if stage.is_solo() { return "home {stage.job.name}" }
-    if calendar.Day.all.any(day => village.sound_out(stage, day, neighbors).is_full()) {
+    if Day.all.any(day => village.sound_out(stage, day, neighbors).is_full()) {
       return "call {stage.job.name}"
     }
 
