@@ -48,7 +48,7 @@ pub fn Booking.roster(self) -> Roster {
 }
 
 // Puts the player on the roster beside the crew. Nobody is asked again, so there are no replies.
-pub fn Booking.hold(self, edit roster: Roster) -> Party {
+pub fn Booking.assemble(self, edit roster: Roster) -> Party {
   proved require roster.leaves_player_free() and @is_sound() and @is_on(roster)
   claim result.host == :newcomer and result.crew == @crew
   claim every shift in @crew { roster.shifts.has(shift) }

@@ -103,7 +103,7 @@ pub spec fn Party.fits(self, roster: Roster) -> Bool {
     }
 }
 
-// Works out who would come, and books nobody.
+// Works out who would come, and puts nobody on the roster.
 pub fn muster(
   now: Situation,
   invitation: Invitation,
@@ -206,7 +206,7 @@ pub fn Party.place_for_player(self, learned: [Skill]) -> Skill? {
   @missing.first_where(role => Person.you.can_work_as(role, learned))
 }
 
-// Adds the player to a neighbor's crew, and returns the shift to book.
+// Adds the player to a neighbor's crew, and returns their shift for the roster.
 pub fn Party.join(edit self, learned: [Skill]) -> Shift {
   claim result.person == :you and @crew == old @crew + [result] and @is_same_call(old self)
 
@@ -215,13 +215,13 @@ pub fn Party.join(edit self, learned: [Skill]) -> Shift {
 }
 
 // Puts the crew on the roster. Those who pleaded a chore are held to it, and go nowhere else.
-pub fn Party.book(self, edit roster: Roster) {
+pub fn Party.put_on(self, edit roster: Roster) {
   proved require @fits(roster)
 
-  // The whole crew is booked, and no earlier booking is lost.
+  // The whole crew is added, and no earlier shift is lost.
   claim ((old roster).shifts + @crew).is_prefix_of(roster.shifts)
 
-  // It books nobody but the crew and those who replied.
+  // It adds nobody but the crew and those who replied.
   claim every shift in roster.shifts {
     (old roster).shifts.has(shift)
       or @crew.has(shift)

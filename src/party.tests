@@ -19,7 +19,7 @@ test "a learned trade saves asking for it" {
 test "two parties on one day can't share a household" {
   var now = quiet_week()
   first = muster(now, Invitation { host: :holt, stage: :lining, day: :monday }, neighbors, [])
-  first.book(edit now.roster)
+  first.put_on(edit now.roster)
   second = muster(now, at_your_farm(:lining), neighbors, [])
   expect first.is_full() and not second.is_full()
   expect second.guests().all(guest => guest != :holt and not first.guests().has(guest))
@@ -30,7 +30,7 @@ test "a household that pleads a chore stays at it" {
   now.chores[:ashby] = chore_until_thursday(:lambing)
   now.memory.record_help(:newcomer, :ashby, favors(9))
   muster(now, Invitation { host: :brandt, stage: :fell, day: :monday }, neighbors, [])
-    .book(edit now.roster)
+    .put_on(edit now.roster)
   expect now.answer(:ashby, :newcomer, :monday) == :no(:held_to_plea(:lambing, :brandt))
 }
 
@@ -45,7 +45,7 @@ test "only the player hears who was told of a chore, and that's the first host t
   var heard = List<Text>()
   for host in [Household.garner, :dunmore, :holt, :newcomer] {
     party = muster(now, Invitation { host, stage: :fell, day: :monday }, [:ashby], [])
-    party.book(edit now.roster)
+    party.put_on(edit now.roster)
     heard.push(wording.refusal(:ashby, host, party.refusal_by(:ashby) else panic("they came")))
   }
 
@@ -82,7 +82,7 @@ test "a full crew is found whenever the willing could make one" (
     == crew_exists(stage, willing.flat_map(household => household.members()), learned)
   expect party.guests().all(guest => willing.has(guest))
 
-  party.book(edit now.roster)
+  party.put_on(edit now.roster)
   var farm = Farm.established(:newcomer, stage)
   if stage.job != :field {
     expect farm.work(stage, :monday, now.roster, learned) == party.is_full()

@@ -35,8 +35,8 @@ fn wishes(farm: Farm, week: Week, edit rng: Rng) -> List<Wish> {
   found
 }
 
-// Chooses the week's parties and books their crews. A household goes ahead when it's one short, in
-// the hope that the newcomer will come, but it puts off a party that's shorter than that.
+// Chooses the week's parties and puts their crews on the roster. A household goes ahead when it's
+// one short, in the hope that the newcomer will come, but it puts off a party that's any shorter.
 pub fn announce(edit now: Situation, farms: Map<Household, Farm>, edit rng: Rng) -> List<Party> {
   claim if (old now).roster.leaves_player_free() { now.roster.leaves_player_free() }
 
@@ -73,7 +73,7 @@ pub fn announce(edit now: Situation, farms: Map<Household, Farm>, edit rng: Rng)
     prove wish.host != :newcomer
     prove not neighbors.has(:newcomer)
     prove every shift in party.crew { shift.person != :you }
-    party.book(edit now.roster)
+    party.put_on(edit now.roster)
     parties.push(party)
   }
 

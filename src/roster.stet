@@ -1,4 +1,4 @@
-// Who works where in one week. Every crew and visit is booked here, and nobody twice on a day.
+// Who works where in one week. Every crew and visit is listed here, and nobody twice on a day.
 import ./calendar { Day }
 import ./chores { Trouble }
 import ./jobs { Stage }
@@ -49,22 +49,16 @@ pub spec fn Roster.builds_on(self, earlier: Roster) -> Bool {
   }
 }
 
-// Returns false if that person already has work on that day.
-pub fn Roster.book(edit self, shift: Shift) -> Bool {
-  claim result == (old self).is_free(shift.person, shift.day)
-  claim @shifts == if result { old @shifts + [shift] } else { old @shifts }
-
-  if not @is_free(shift.person, shift.day) { return false }
-  @shifts.push(shift)
-  true
-}
-
 // Every caller has to prove that the person is free, so the game never reaches this panic.
 pub fn Roster.assign(edit self, shift: Shift) {
   proved require @is_free(shift.person, shift.day)
   claim @shifts == old @shifts + [shift]
 
-  if not @book(shift) { panic("only someone who is free that day is given work") }
+  if not @is_free(shift.person, shift.day) {
+    panic("only someone who is free that day is given work")
+  }
+
+  @shifts.push(shift)
 }
 
 // Frees all who were to work at this farm.
@@ -90,18 +84,21 @@ pub fn Roster.is_at_a_party(self, household: Household, day: Day) -> Bool {
   })
 }
 
-pub fn Roster.crew(self, farm: Household, stage: Stage, day: Day) -> List<Shift> {
-  @shifts.filter(shift => shift.is_at(farm, stage, day))
-}
-
 test "a person takes one shift a day" {
   var roster = Roster.new()
   shift = Shift { person: :abel, day: :monday, farm: :holt, task: :stage(:hew) }
-  expect roster.book(shift)
-  expect not roster.book(Shift { ..shift, farm: :garner })
-  expect roster.book(Shift { ..shift, farm: :garner, day: :tuesday })
-  expect roster.book(Shift { ..shift, person: :ada })
-  expect roster.crew(:holt, :hew, :monday).map(each_shift => each_shift.person) == [:abel, :ada]
+  shifts: List<Shift> = [
+    shift,
+    Shift { ..shift, farm: :garner, day: :tuesday },
+    Shift { ..shift, person: :ada },
+  ]
+  for next in shifts {
+    expect roster.is_free(next.person, next.day)
+    roster.assign(next)
+    expect not roster.is_free(next.person, next.day)
+  }
+
+  expect roster.shifts == shifts
   expect roster.commitment(:ashby, :tuesday)?.farm == :garner
   expect roster.commitment(:ashby, :friday) is none
 }

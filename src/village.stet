@@ -58,7 +58,7 @@ pub type Village {
   farms: Map<Household, Farm>,
   rng: Rng,
 }
-  // Between weeks, the roster holds just the neighbors' plans and promises. `play` books the player
+  // Between weeks, the roster holds just the neighbors' plans and promises. `play` puts the player
   // on a copy.
   claim @now.roster.leaves_player_free()
 
@@ -368,12 +368,12 @@ fn Village.make_move(edit self, move: Move, edit roster: Roster) -> List<Party> 
   match move {
     :work(job, day, asked) => {
       party = @sound_out(@unbooked_stage(job), day, asked)
-      party.book(edit roster)
+      party.put_on(edit roster)
       parties.push(party)
     }
     :hold_booking => {
       booking = @now.booking_this_week() else panic("only a booked week has a party to hold")
-      parties.push(booking.hold(edit roster))
+      parties.push(booking.assemble(edit roster))
     }
     :help(neighbor) => {
       if parties.find_where(party => party.is_open_at(neighbor)) is some(at) {

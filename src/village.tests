@@ -305,7 +305,7 @@ test "a chore is pleaded up to the day on which the player ends it, and never af
   expect village.now.chores.get(:brandt)?.trouble != :ditch
 }
 
-test "a household that's asked twice answers once, and is booked once" {
+test "a household that's asked twice answers once, and goes on the roster once" {
   var village = Village(5)
   village.play(:work(:well, :monday, [:dunmore, :dunmore]))
   expect village.diary.any(entry => {
@@ -332,6 +332,6 @@ test "the game isn't won while any one job is left" {
 fn full_crew(stage: Stage) -> Roster {
   var now = quiet_week()
   muster(now, Invitation { host: :newcomer, stage, day: :monday }, neighbors, [])
-    .book(edit now.roster)
+    .put_on(edit now.roster)
   now.roster
 }
