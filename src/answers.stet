@@ -2,7 +2,7 @@
 import ./bookings { Booking }
 import ./calendar { Day, Week }
 import ./chores { Chores, Trouble }
-import ./memory { Absence, Help, Memory }
+import ./memory { Grudge, Help, Memory }
 import ./people { Household, Kinship }
 import ./roster { Roster, Shift }
 
@@ -21,7 +21,7 @@ pub type Refusal =
   | held_to_plea(trouble: Trouble, told: Household)  // or else they'd come to the player
   | chore(Trouble)
   | unreturned(given: Help, returned: Size)
-  | absence(Absence)
+  | grudge(Grudge)
   | promised(Week)  // the earliest of the days that they've promised the player
 
 // `eagerness` is by how many favors' worth the reasons to come win.
@@ -105,7 +105,7 @@ spec fn is_real(
     :unreturned(given, returned) => now.memory.help_from(guest, host) == given
       and returned == now.memory.favors(host, guest)
       and returned < given.favors
-    :absence(absence) => now.memory.grudge(guest, host, now.week) == absence
+    :grudge(grudge) => now.memory.grudge(guest, host, now.week) == grudge
     :promised(week) => host == :newcomer
       and now.bookings.any(booking => booking.has_promise_from(guest) and booking.week == week)
       and now.bookings.all(booking => not booking.has_promise_from(guest) or booking.week >= week)
@@ -170,8 +170,8 @@ pub fn Situation.answer(self, guest: Household, host: Household, day: Day) -> An
     return :no(:chore(trouble))
   }
 
-  if @memory.grudge(guest, host, @week) is some(absence) and scales.grudge >= debt {
-    return :no(:absence(absence))
+  if @memory.grudge(guest, host, @week) is some(grudge) and scales.grudge >= debt {
+    return :no(:grudge(grudge))
   }
 
   given = @memory.help_from(guest, host) else panic("only a debt is left to outweigh their trust")

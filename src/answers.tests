@@ -52,10 +52,10 @@ test "a chore keeps a household home on its days, unless they owe enough" {
 
 test "the heaviest reason is the one that's given" {
   var now = quiet_week()
-  absence = Absence { week: 4, stage: :hew }
+  grudge = Grudge { cause: :absence, week: 4, stage: :hew }
   now.memory.record_help(:brandt, :newcomer, favors(1))
-  now.memory.record_absence(:brandt, :newcomer, absence)
-  expect now.answer(:brandt, :newcomer, :monday) == :no(:absence(absence))
+  now.memory.record_grudge(:brandt, :newcomer, grudge)
+  expect now.answer(:brandt, :newcomer, :monday) == :no(:grudge(grudge))
   now.chores[:brandt] = chore_until_thursday(:fence)
   expect now.answer(:brandt, :newcomer, :monday) == :no(:chore(:fence))
 }
@@ -89,11 +89,11 @@ test "a household that's held back by its promises names its own earliest" {
 
 test "promises lose a tie with any other reason, and together can outweigh it" {
   var now = quiet_week()
-  absence = Absence { week: 4, stage: :hew }
-  reason = each(Refusal.chore(:planting), :absence(absence), :unreturned(favors(1), 0))
+  grudge = Grudge { cause: :absence, week: 4, stage: :hew }
+  reason = each(Refusal.chore(:planting), :grudge(grudge), :unreturned(favors(1), 0))
   match reason {
     :chore(trouble) => now.chores[:ashby] = chore_until_thursday(trouble)
-    :absence(_) => now.memory.record_absence(:ashby, :newcomer, absence)
+    :grudge(_) => now.memory.record_grudge(:ashby, :newcomer, grudge)
     else => now.memory.record_help(:ashby, :newcomer, favors(1))
   }
 
@@ -115,7 +115,7 @@ test "a fever is given ahead of any debt, grudge or promise for a later week" {
   var now = quiet_week()
   now.chores[:brandt] = fever_until(5)
   now.memory.record_help(:brandt, :newcomer, favors(each(0, 9)))
-  now.memory.record_absence(:brandt, :newcomer, Absence { week: 4, stage: :hew })
+  now.memory.record_grudge(:brandt, :newcomer, Grudge { cause: :absence, week: 4, stage: :hew })
   now.bookings = [5, 6, 7, 8, 9].map(week => promise(:bruno, week))
   expect now.answer(:brandt, :newcomer, :monday) == :no(:chore(:fever))
 }

@@ -4,7 +4,7 @@ import ./calendar { Day }
 import ./diary { Entry, Event }
 import ./helpers { goodwill }
 import ./jobs { Job, Stage }
-import ./memory { Absence, Help }
+import ./memory { Grudge, Help }
 import ./party { Party, crew_exists }
 import ./people { Household, Person, Skill }
 import ./roster { Task }
@@ -12,8 +12,8 @@ import ./village { Village }
 import ./wording
 
 pub type Books {
-  help: Map<(Household, Household), Help> = Map(),         // by giver and receiver
-  absences: Map<(Household, Household), Absence> = Map(),  // by host and absentee
+  help: Map<(Household, Household), Help> = Map(),       // by giver and receiver
+  grudges: Map<(Household, Household), Grudge> = Map(),  // by holder and offender
   built: Map<Household, Set<Stage>>,
   lessons: List<Skill> = [],
   booked: List<Booking> = [],
@@ -67,15 +67,15 @@ fn Books.given(self, giver: Household, receiver: Household) -> Int {
   @help.get((giver, receiver))?.favors else 0
 }
 
-// An absence is held for eight weeks. `credit` strikes it out sooner.
-fn Books.held(self, host: Household, absentee: Household, week: Int) -> Absence? {
-  absence = try @absences.get((host, absentee))
-  if week <= absence.week + 8 { absence } else { none }
+// A grudge is held for eight weeks. `credit` strikes it out sooner.
+fn Books.held(self, holder: Household, offender: Household, week: Int) -> Grudge? {
+  grudge = try @grudges.get((holder, offender))
+  if week <= grudge.week + 8 { grudge } else { none }
 }
 
 fn Books.credit(edit self, giver: Household, receiver: Household, help: Help) {
   @help[(giver, receiver)] = Help { ..help, favors: @given(giver, receiver) + help.favors }
-  _ = @absences.swap_remove((receiver, giver))
+  _ = @grudges.swap_remove((receiver, giver))
 }
 
 fn parties_in(entries: [Entry]) -> List<Party> {
@@ -266,7 +266,7 @@ fn Books.check_refusals(self, party: Party, entries: [Entry], before: Village) {
         expect @help.get((guest, party.host)) == given
         expect given.favors > returned == @given(party.host, guest)
       }
-      :absence(absence) => { expect @held(guest, party.host, before.week()) == absence }
+      :grudge(grudge) => { expect @held(guest, party.host, before.week()) == grudge }
       :promised(week) => {
         expect party.host == :newcomer and @weeks_promised(guest).min() == week
       }
@@ -329,7 +329,7 @@ fn Books.enter(edit self, entry: Entry, entries: [Entry]) {
       party = parties_in(entries).first_where(party => party.host == host) else panic("no party")
       expect entry.day == party.day and not absentees.is_empty()
       for absentee in absentees {
-        @absences[(host, absentee)] = Absence { week, stage: party.stage }
+        @grudges[(host, absentee)] = Grudge { cause: :absence, week, stage: party.stage }
       }
     }
     :spoiled(owner, job) => {
@@ -451,7 +451,7 @@ pub fn Books.check_calling_off(edit self, before: Village, after: Village, job: 
     })
 
     for guest in let_down {
-      @absences[(guest, :newcomer)] = Absence { week, stage: booking.stage, is_letdown: true }
+      @grudges[(guest, :newcomer)] = Grudge { cause: :letdown, week, stage: booking.stage }
     }
 
     if booking.week == week { shifts.retain(shift => not booking.crew.has(shift)) }

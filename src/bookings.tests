@@ -1,7 +1,7 @@
 // Books parties as the player does, by typing.
 import random
 import ./helpers { goodwill, rest_until, say }
-import ./memory { Absence }
+import ./memory { Grudge }
 import ./player
 import ./village { Village, beloved }
 
@@ -155,7 +155,7 @@ test "of one job's bookings, only those from an earlier week let anyone down" {
     == "You called off Wed of week 3, the day to dig the well shaft. The Corrigans and the Eklunds are let down. You called off Sat of week 5, the day to line the well."
   for neighbor in neighbors {
     grudge = village.now.memory.grudge(neighbor, :newcomer, 2)
-    expect (grudge == Absence { week: 2, stage: :shaft, is_letdown: true })
+    expect (grudge == Grudge { cause: :letdown, week: 2, stage: :shaft })
       == (neighbor is :corrigan | :eklund)
   }
 }

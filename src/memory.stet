@@ -1,23 +1,25 @@
-// What the households remember of each other: help given, absences noticed and company kept.
+// What the households remember of each other: help given, grudges held and company kept.
 import ./calendar { Week }
 import ./jobs { Stage }
 import ./people { Household }
 import ./roster { Task }
 
-pub const weeks_an_absence_stings = 8
+pub const weeks_a_grudge_lasts = 8
 pub const weeks_company_lasts = 6
 
 // All that one household has done for another, and the latest occasion.
 pub data Help { favors: Size, week: Week, task: Task }
 
-// A work party that someone stayed away from. Calling off a booked one counts the same, against the
-// player.
-pub data Absence { week: Week, stage: Stage, is_letdown: Bool = false }
+// Someone stayed away from a work party, or the player called off a booked one.
+pub type Cause = absence | letdown
+
+// What one household holds against another. `stage` is the work that the party was for.
+pub data Grudge { cause: Cause, week: Week, stage: Stage }
 
 pub type Memory {
-  help: Map<(Household, Household), Help>,         // by giver and receiver
-  absences: Map<(Household, Household), Absence>,  // by host and absentee
-  company: Map<Household, Week>,                   // when each last worked beside the newcomer
+  help: Map<(Household, Household), Help>,       // by giver and receiver
+  grudges: Map<(Household, Household), Grudge>,  // by holder and offender
+  company: Map<Household, Week>,                 // when each last worked beside the newcomer
 }
 
 // Whether every favor that was remembered earlier still is.
@@ -27,15 +29,15 @@ pub spec fn Memory.keeps_all_help(self, earlier: Memory) -> Bool {
   }
 }
 
-// Whether every absence that's held against this household was held against it earlier too.
-pub spec fn Memory.adds_no_blame(self, earlier: Memory, absentee: Household) -> Bool {
-  every host: Household {
-    not @absences.has((host, absentee))
-      or @absences.get((host, absentee)) == earlier.absences.get((host, absentee))
+// Whether every grudge that's held against this household was held against it earlier too.
+pub spec fn Memory.adds_no_blame(self, earlier: Memory, offender: Household) -> Bool {
+  every holder: Household {
+    not @grudges.has((holder, offender))
+      or @grudges.get((holder, offender)) == earlier.grudges.get((holder, offender))
   }
 }
 
-pub fn Memory.new() -> Memory { Memory { help: Map(), absences: Map(), company: Map() } }
+pub fn Memory.new() -> Memory { Memory { help: Map(), grudges: Map(), company: Map() } }
 
 pub fn Memory.help_from(self, giver: Household, receiver: Household) -> Help? {
   @help.get((giver, receiver))
@@ -50,7 +52,7 @@ pub fn Memory.owes(self, debtor: Household, creditor: Household) -> Int {
   @favors(creditor, debtor) - @favors(debtor, creditor)
 }
 
-// Helping a household also makes up for an absence that it had noticed.
+// Helping a household also ends any grudge that it holds against the giver.
 pub fn Memory.record_help(edit self, giver: Household, receiver: Household, help: Help) {
   claim @favors(giver, receiver) == (old self).favors(giver, receiver) + help.favors
   claim every a: Household {
@@ -63,23 +65,23 @@ pub fn Memory.record_help(edit self, giver: Household, receiver: Household, help
   claim every household: Household { @adds_no_blame(old self, household) }
 
   @help[(giver, receiver)] = Help { ..help, favors: @favors(giver, receiver) + help.favors }
-  _ = @absences.swap_remove((receiver, giver))
+  _ = @grudges.swap_remove((receiver, giver))
 }
 
-pub fn Memory.record_absence(edit self, host: Household, absentee: Household, absence: Absence) {
+pub fn Memory.record_grudge(edit self, holder: Household, offender: Household, grudge: Grudge) {
   claim every a: Household {
     every b: Household { @help_from(a, b) == (old self).help_from(a, b) }
   }
 
-  claim every other: Household { other == absentee or @adds_no_blame(old self, other) }
+  claim every other: Household { other == offender or @adds_no_blame(old self, other) }
 
-  @absences[(host, absentee)] = absence
+  @grudges[(holder, offender)] = grudge
 }
 
-// The absence that the host still holds against the absentee in this week, if there is one.
-pub fn Memory.grudge(self, host: Household, absentee: Household, week: Week) -> Absence? {
-  absence = try @absences.get((host, absentee))
-  if week - absence.week <= weeks_an_absence_stings { absence } else { none }
+// The grudge that's still held against the offender in this week, if there is one.
+pub fn Memory.grudge(self, holder: Household, offender: Household, week: Week) -> Grudge? {
+  grudge = try @grudges.get((holder, offender))
+  if week - grudge.week <= weeks_a_grudge_lasts { grudge } else { none }
 }
 
 pub fn Memory.record_company(edit self, household: Household, week: Week) {
@@ -101,8 +103,8 @@ test "favors add up, and are set against those that were returned" {
 
 test "an absence stings for eight weeks, or until the absentee helps" {
   var memory = Memory.new()
-  memory.record_absence(:holt, :newcomer, Absence { week: 2, stage: :hew })
-  expect memory.grudge(:holt, :newcomer, 10) == Absence { week: 2, stage: :hew }
+  memory.record_grudge(:holt, :newcomer, Grudge { cause: :absence, week: 2, stage: :hew })
+  expect memory.grudge(:holt, :newcomer, 10) == Grudge { cause: :absence, week: 2, stage: :hew }
   expect memory.grudge(:holt, :newcomer, 11) is none and memory.grudge(:newcomer, :holt, 3) is none
   memory.record_help(:newcomer, :holt, Help { favors: 1, week: 3, task: :odd_jobs })
   expect memory.grudge(:holt, :newcomer, 4) is none

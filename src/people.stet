@@ -11,7 +11,7 @@ pub table Skill | plural: Str {
 }
 
 // `trust` is how many favors a household will do before it wants one back, and `hurt` is how many
-// favors' worth it holds an absence against someone.
+// favors' worth a grudge takes off its goodwill.
 pub table Temper | title: Str | trust: Int | hurt: Int {
   generous       | "generous" | 2          | 1
   fair           | "fair"     | 1          | 1

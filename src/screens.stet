@@ -90,9 +90,13 @@ fn household(village: Village, neighbor: Household) -> Text {
 
   if scales.company > 0 { parts.push("worked beside you lately +{scales.company}") }
   if scales.promises > 0 { parts.push("promised to come -{scales.promises}") }
-  if now.memory.grudge(neighbor, :newcomer, now.week) is some(absence) {
-    slight = if absence.is_letdown { "let down" } else { "missed you" }
-    parts.push("{slight} in week {absence.week} -{scales.grudge}")
+  if now.memory.grudge(neighbor, :newcomer, now.week) is some(grudge) {
+    slight = match grudge.cause {
+      :absence => "missed you"
+      :letdown => "let down"
+    }
+
+    parts.push("{slight} in week {grudge.week} -{scales.grudge}")
   }
 
   chore = if now.has_fever(neighbor) {

@@ -7,7 +7,7 @@ import ./chores { Trouble }
 import ./diary { Entry, Event }
 import ./farm { Farm }
 import ./jobs { Job, Stage }
-import ./memory { Absence, Help, Memory }
+import ./memory { Grudge, Help, Memory }
 import ./party { Invitation, Party, muster }
 import ./people { Household, Kinship, neighbors }
 import ./plans
@@ -258,8 +258,8 @@ pub fn Village.cancel(edit self, job: Job) {
     }
 
     let_down = booking.let_down_in(@now.week)
-    absence = Absence { week: @now.week, stage: booking.stage, is_letdown: true }
-    for guest in let_down { @now.memory.record_absence(guest, :newcomer, absence) }
+    grudge = Grudge { cause: :letdown, week: @now.week, stage: booking.stage }
+    for guest in let_down { @now.memory.record_grudge(guest, :newcomer, grudge) }
 
     @note(none, :called_off(booking, let_down))
   }
@@ -515,7 +515,8 @@ fn Village.hold_all(edit self, parties: [Party], roster: Roster) {
         if (old @now).has_fever(household) { @now.memory.adds_no_blame(old @now.memory, household) }
       }
 
-      @now.memory.record_absence(party.host, absentee, Absence {
+      @now.memory.record_grudge(party.host, absentee, Grudge {
+        cause: :absence,
         week: @now.week,
         stage: party.stage,
       })

@@ -31,7 +31,11 @@ pub fn indebted_to_the_hosts(
   for host in village.parties.map(party => party.host) {
     if not spared.has(host) { village.now.record_help(host, :newcomer, favors(51)) }
     if sore.has(host) {
-      village.now.memory.record_absence(host, :newcomer, Absence { week, stage: :hew })
+      village.now.memory.record_grudge(host, :newcomer, Grudge {
+        cause: :absence,
+        week,
+        stage: :hew,
+      })
     }
   }
 
@@ -244,10 +248,10 @@ test "a neighbor misses the nurse but not the sick, and an earlier absence is le
   village.play(:rest)
   party = village.wait_for_party(party => party.refusal_by(:ashby) == :chore(:fever))
   week = village.week()
-  earlier = Absence { week: 1, stage: :logging }
+  earlier = Grudge { cause: :absence, week: 1, stage: :logging }
   village.now.record_help(party.host, :ashby, favors(9))
   village.now.record_help(party.host, :newcomer, favors(1))
-  village.now.memory.record_absence(party.host, :ashby, earlier)
+  village.now.memory.record_grudge(party.host, :ashby, earlier)
 
   village.play(:help(:ashby))
   expect village.diary.has(Entry { week, day: party.day, event: :noticed(party.host, [:newcomer]) })

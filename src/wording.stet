@@ -2,6 +2,7 @@
 import ./answers { Refusal }
 import ./bookings { Booking }
 import ./diary { Entry, Event }
+import ./memory { Grudge }
 import ./party { Party }
 import ./people { Household, Skill }
 import ./prose { capitalized, listed, paragraph }
@@ -73,10 +74,10 @@ pub fn refusal(guest: Household, host: Household, reason: Refusal) -> Text {
           "That's {given.favors} favors to your {returned}."
         }
     }
-    :absence(absence) if absence.is_letdown =>
-      "You called us off in week {absence.week}, when we'd promised to {absence.stage.task}."
-    :absence(absence) =>
-      "Where were you in week {absence.week}, when we had to {absence.stage.task}?"
+    :grudge(Grudge { cause: :letdown, week, stage }) =>
+      "You called us off in week {week}, when we'd promised to {stage.task}."
+    :grudge(Grudge { cause: :absence, week, stage }) =>
+      "Where were you in week {week}, when we had to {stage.task}?"
     :promised(week) => "We've already promised you a day in week {week}."
   }
 

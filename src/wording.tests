@@ -1,6 +1,6 @@
 import ./answers { favors, fever_until, quiet_week }
 import ./helpers { unwrapped }
-import ./memory { Absence }
+import ./memory { Grudge }
 import ./jobs { Stage }
 import ./party { Invitation, muster }
 import ./people { Person, neighbors }
@@ -28,7 +28,7 @@ test "each refusal names the commitment or the memory behind it" {
   expect refusal(:ashby, :newcomer, :chore(:lambing)) == `"The ewes are lambing."`
   expect refusal(:ashby, :newcomer, :unreturned(favors(3), 1))
     == `"We came in week 2 to fell the trees. That's 3 favors to your 1."`
-  expect refusal(:ashby, :newcomer, :absence(Absence { week: 7, stage: :raising }))
+  expect refusal(:ashby, :newcomer, :grudge(Grudge { cause: :absence, week: 7, stage: :raising }))
     == `"Where were you in week 7, when we had to raise the barn?"`
   expect refusal(:ashby, :newcomer, :promised(3)) == `"We've already promised you a day in week 3."`
 }
