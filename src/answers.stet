@@ -16,10 +16,11 @@ pub data Situation {
   bookings: List<Booking> = [],
 }
 
+// `told` is the host that a chore was first pleaded to. It's only given when that plea is all that
+// keeps the household from the player.
 pub type Refusal =
-  | committed(Shift)                                 // one of them already has this work that day
-  | held_to_plea(trouble: Trouble, told: Household)  // or else they'd come to the player
-  | chore(Trouble)
+  | working(Shift)  // one of them already has this work that day
+  | chore(trouble: Trouble, told: Household?)
   | unreturned(given: Help, returned: Size)
   | grudge(Grudge)
   | promised(Week)  // the earliest of the days that they've promised the player
@@ -61,7 +62,7 @@ pub spec fn Situation.prolongs_no_fever(self, earlier: Situation) -> Bool {
   }
 }
 
-// With no day, this leaves out the household's chores.
+// With no day, this leaves out the household's chores. A fever is never weighed.
 pub fn Situation.weigh(self, guest: Household, host: Household, day: Day?) -> Scales {
   is_newcomer = host == :newcomer
   has_helped_kin =
@@ -77,8 +78,8 @@ pub fn Situation.weigh(self, guest: Household, host: Household, day: Day?) -> Sc
       0
     },
     grudge: if @memory.grudge(guest, host, @week) is none { 0 } else { guest.temper.hurt },
-    chore: if day is some(asked) and @trouble_on(guest, asked) is some(trouble) {
-      trouble.urgency
+    chore: if day is some(asked) and @trouble_on(guest, asked)?.urgency is some(urgency) {
+      urgency
     } else {
       0
     },
@@ -94,14 +95,24 @@ spec fn is_real(
   day: Day,
 ) -> Bool {
   match reason {
-    :committed(shift) =>
-      now.roster.shifts.has(shift) and shift.person.household == guest and shift.day == day
-    :held_to_plea(trouble, told) => now.roster.shifts.any(shift => {
-      shift.person.household == guest and shift.day == day and shift.task == :plea(trouble, told)
-    })
-    :chore(trouble) => now.chores.get(guest) is some(chore)
-      and chore.trouble == trouble
-      and Int(chore.first_day) <= Int(day) <= Int(chore.last_day)
+    :working(shift) => now.roster.shifts.has(shift)
+      and shift.person.household == guest
+      and shift.day == day
+      and shift.task is not :plea(_, _)
+    :chore(trouble, told) => if now.roster.has_none_of(guest, day) {
+      told is none
+        and now.chores.get(guest) is some(chore)
+        and chore.trouble == trouble
+        and Int(chore.first_day) <= Int(day) <= Int(chore.last_day)
+    } else {
+      now.roster.shifts.any(shift => {
+        shift.person.household == guest
+          and shift.day == day
+          and shift.task is :plea(pleaded, first_told)
+          and pleaded == trouble
+          and (told is none or told == first_told)
+      })
+    }
     :unreturned(given, returned) => now.memory.help_from(guest, host) == given
       and returned == now.memory.favors(host, guest)
       and returned < given.favors
@@ -117,18 +128,17 @@ pub fn Situation.answer(self, guest: Household, host: Household, day: Day) -> An
   claim never panics  // There is always a reason to give.
   spec is_free = @roster.shifts.all(shift => shift.person.household != guest or shift.day != day)
 
-  // Whoever has work that day says so, and gives no other reason.
-  claim (result is :no(:committed(_)) | :no(:held_to_plea(_, _))) == not is_free
+  // Whoever is on that day's roster says what for, and gives no other reason.
+  claim if not is_free { result is :no(:working(_)) | :no(:chore(_, _)) }
 
   // Otherwise a fever is the reason, on any day and whatever they owe.
   spec is_ill = @chores.get(guest) is some(chore) and chore.trouble == :fever
-  claim (result == :no(:chore(:fever))) == (is_free and is_ill)
+  claim if is_free { (result == :no(:chore(:fever, none))) == is_ill }
 
   // Those who have pleaded a chore say whom they told just when it's all that keeps them from the
   // player.
   spec would_come = host == :newcomer and not is_ill and @weigh(guest, host, day).total() > 0
-  claim if result is :no(:held_to_plea(_, _)) { would_come }
-  claim if result is :no(:committed(shift)) and shift.task is :plea(_, _) { not would_come }
+  claim if result is :no(:chore(_, told)) { (told is not none) == would_come }
 
   // They come exactly when they're free and well, and the scales tip toward coming.
   claim (result is :yes(_)) == (is_free and not is_ill and @weigh(guest, host, day).total() > 0)
@@ -142,17 +152,13 @@ pub fn Situation.answer(self, guest: Household, host: Household, day: Day) -> An
 
   // A promise that was made before the fever still holds, so that day's work comes first.
   if @roster.commitment(guest, day) is some(shift) {
-    if shift.task is :plea(trouble, told)
-        and host == :newcomer
-        and not @has_fever(guest)
-        and @weigh(guest, host, day).total() > 0 {
-      return :no(:held_to_plea(trouble, told))
-    }
-
-    return :no(:committed(shift))
+    :plea(trouble, told) = shift.task else return :no(:working(shift))
+    names_host =
+      host == :newcomer and not @has_fever(guest) and @weigh(guest, host, day).total() > 0
+    return :no(:chore(trouble, if names_host { told } else { none }))
   }
 
-  if @has_fever(guest) { return :no(:chore(:fever)) }
+  if @has_fever(guest) { return :no(:chore(:fever, none)) }
   scales = @weigh(guest, host, day)
   if scales.total() > 0 { return :yes(scales.total()) }
 
@@ -167,7 +173,7 @@ pub fn Situation.answer(self, guest: Household, host: Household, day: Day) -> An
   }
 
   if @trouble_on(guest, day) is some(trouble) and scales.chore >= max(debt, scales.grudge) {
-    return :no(:chore(trouble))
+    return :no(:chore(trouble, none))
   }
 
   if @memory.grudge(guest, host, @week) is some(grudge) and scales.grudge >= debt {

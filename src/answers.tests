@@ -44,7 +44,7 @@ test "kinship, help to kin, company and old acquaintance all count" {
 test "a chore keeps a household home on its days, unless they owe enough" {
   var now = quiet_week()
   now.chores[:ashby] = chore_until_thursday(:lambing)
-  expect now.answer(:ashby, :newcomer, :thursday) == :no(:chore(:lambing))
+  expect now.answer(:ashby, :newcomer, :thursday) == :no(:chore(:lambing, none))
   expect now.answer(:ashby, :newcomer, :friday) == :yes(1)
   now.memory.record_help(:newcomer, :ashby, favors(3))
   expect now.answer(:ashby, :newcomer, :thursday) == :yes(1)
@@ -57,7 +57,7 @@ test "the heaviest reason is the one that's given" {
   now.memory.record_grudge(:brandt, :newcomer, grudge)
   expect now.answer(:brandt, :newcomer, :monday) == :no(:grudge(grudge))
   now.chores[:brandt] = chore_until_thursday(:fence)
-  expect now.answer(:brandt, :newcomer, :monday) == :no(:chore(:fence))
+  expect now.answer(:brandt, :newcomer, :monday) == :no(:chore(:fence, none))
 }
 
 test "a promise to someone else comes before any debt" {
@@ -65,7 +65,7 @@ test "a promise to someone else comes before any debt" {
   shift = Shift { person: :alfie, day: :monday, farm: :holt, task: :stage(:mow) }
   now.roster.assign(shift)
   now.memory.record_help(:newcomer, :ashby, favors(50))
-  expect now.answer(:ashby, :newcomer, :monday) == :no(:committed(shift))
+  expect now.answer(:ashby, :newcomer, :monday) == :no(:working(shift))
 }
 
 fn promise(person: Person, week: Week) -> Booking {
@@ -90,9 +90,9 @@ test "a household that's held back by its promises names its own earliest" {
 test "promises lose a tie with any other reason, and together can outweigh it" {
   var now = quiet_week()
   grudge = Grudge { cause: :absence, week: 4, stage: :hew }
-  reason = each(Refusal.chore(:planting), :grudge(grudge), :unreturned(favors(1), 0))
+  reason = each(Refusal.chore(:planting, none), :grudge(grudge), :unreturned(favors(1), 0))
   match reason {
-    :chore(trouble) => now.chores[:ashby] = chore_until_thursday(trouble)
+    :chore(trouble, _) => now.chores[:ashby] = chore_until_thursday(trouble)
     :grudge(_) => now.memory.record_grudge(:ashby, :newcomer, grudge)
     else => now.memory.record_help(:ashby, :newcomer, favors(1))
   }
@@ -108,7 +108,7 @@ test "a fever keeps a household home all week, whoever asks and whatever it owes
   host = each(Household.newcomer, Household.holt)
   now.chores[:ashby] = fever_until(5)
   now.memory.record_help(host, :ashby, favors(1000))
-  expect now.answer(:ashby, host, each(Day.all)) == :no(:chore(:fever))
+  expect now.answer(:ashby, host, each(Day.all)) == :no(:chore(:fever, none))
 }
 
 test "a fever is given ahead of any debt, grudge or promise for a later week" {
@@ -117,13 +117,13 @@ test "a fever is given ahead of any debt, grudge or promise for a later week" {
   now.memory.record_help(:brandt, :newcomer, favors(each(0, 9)))
   now.memory.record_grudge(:brandt, :newcomer, Grudge { cause: :absence, week: 4, stage: :hew })
   now.bookings = [5, 6, 7, 8, 9].map(week => promise(:bruno, week))
-  expect now.answer(:brandt, :newcomer, :monday) == :no(:chore(:fever))
+  expect now.answer(:brandt, :newcomer, :monday) == :no(:chore(:fever, none))
 }
 
 test "a fever counts for a later week only if it will last until then" {
   var now = quiet_week()
   now.chores[:ashby] = fever_until(7)
   now.memory.record_help(:newcomer, :ashby, favors(9))
-  expect now.looking_ahead_to(7).answer(:ashby, :newcomer, :saturday) == :no(:chore(:fever))
+  expect now.looking_ahead_to(7).answer(:ashby, :newcomer, :saturday) == :no(:chore(:fever, none))
   expect now.looking_ahead_to(8).answer(:ashby, :newcomer, :monday) == :yes(10)
 }

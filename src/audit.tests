@@ -239,21 +239,19 @@ fn Books.check_refusals(self, party: Party, entries: [Entry], before: Village) {
     guest = reply.household
     expect not has_sent_someone(party, guest)
     match reason {
-      :chore(trouble)
-          | :held_to_plea(trouble, _)
-          | :committed(roster.Shift { task: :plea(trouble, _), .. }) => {
+      :chore(trouble, _) => {
         expect before.now.chores.get(guest) is some(chore)
           and chore.trouble == trouble
           and Int(chore.first_day) <= Int(party.day) <= Int(chore.last_day)
         if day_chore_ended(guest, entries) is some(ended) { expect Int(party.day) <= Int(ended) }
         expect not all.any(other => other.day == party.day and has_sent_someone(other, guest))
       }
-      :committed(shift) if shift.farm == :newcomer => {
+      :working(shift) if shift.farm == :newcomer => {
         expect @promised_this_week.has(shift)
           and shift.person.household == guest
           and shift.day == party.day
       }
-      :committed(shift) => {
+      :working(shift) => {
         expect shift.person.household == guest and all.any(other => {
           other.host == shift.farm
             and other.host != party.host
@@ -392,8 +390,8 @@ fn Books.check_fevers(self, party: Party, before: Village) {
     promised = @promised_this_week.filter(shift => shift.person.household == ill)
     expect party.crew.all(shift => shift.person.household != ill or promised.has(shift))
     reason = party.refusal_by(ill) else continue
-    expect wording.refusal(ill, party.host, reason) == `"There's fever in the house."`
-      or (reason is :committed(shift) and promised.has(shift))
+    expect wording.refusal(party.host, reason) == `"There's fever in the house."`
+      or (reason is :working(shift) and promised.has(shift))
   }
 }
 
@@ -404,7 +402,7 @@ fn would_promise(village: Village, guest: Household, week: Int, day: Day) -> Boo
   urgency = if village.now.chores.get(guest) is some(chore)
       and chore.last_week >= week
       and chore.falls_on(day) {
-    chore.trouble.urgency
+    chore.trouble.urgency else panic("only a fever has no urgency")
   } else {
     0
   }

@@ -53,7 +53,7 @@ test "before its week, a call, an ask or work at home only says when the job is 
 
 test "this week's parties don't stand in a booking's way" {
   var village = Village(1)
-  expect village.now.answer(:brandt, :newcomer, :tuesday) is :no(:committed(_))
+  expect village.now.answer(:brandt, :newcomer, :tuesday) is :no(:working(_))
   expect say(edit village, "book well 2 tue brandt corrigan").starts_with("You booked")
 }
 
@@ -182,7 +182,7 @@ test "calling off the booked week frees the crew, and the neighbors' parties sta
   var village = Village(14)
   _ = say(edit village, "book well 2 thu; rest")
   announced = copy village.parties
-  expect village.now.answer(:dunmore, :newcomer, :thursday) is :no(:committed(_))
+  expect village.now.answer(:dunmore, :newcomer, :thursday) is :no(:working(_))
   _ = say(edit village, "cancel well")
   expect village.now.roster.commitment(:dunmore, :thursday) is none
   expect village.now.roster.commitment(:garner, :thursday) is not none

@@ -4,22 +4,22 @@ import ./calendar { Day, Season, Week }
 import ./people { Household, neighbors }
 
 // `urgency` is how many favors' worth of pull it takes to draw a household away, and sets how many
-// days the chore takes. No pull draws a household away from a fever.
-pub table Trouble | season: Season? | urgency: Int | noun: Str           | excuse: Str {
-  lambing         | :spring         | 3            | "the lambing"       | "The ewes are lambing"
-  ditch           | :spring         | 2            | "a flooded ditch"   | "The ditch has flooded the yard"
-  planting        | :spring         | 1            | "the potatoes"      | "The potatoes have to go in"
-  shearing        | :summer         | 2            | "the shearing"      | "The sheep have to be shorn"
-  swarm           | :summer         | 1            | "swarming bees"     | "The bees are swarming"
-  weeds           | :summer         | 1            | "the turnips"       | "The turnips are choked with weeds"
-  apples          | :autumn         | 2            | "the apple picking" | "The apples are dropping"
-  muck            | :autumn         | 1            | "the muck heap"     | "The muck has to be spread"
-  drifts          | :winter         | 2            | "the snowdrifts"    | "The snow is up to the cowshed eaves"
-  woodpile        | :winter         | 2            | "an empty woodpile" | "We're down to our last logs"
-  fever           | none            | 4            | "a fever"           | "There's fever in the house"
-  elm             | none            | 2            | "a fallen elm"      | "An elm is down across our gate"
-  leak            | none            | 2            | "a leaking roof"    | "The rain is coming in on the beds"
-  fence           | none            | 3            | "a broken fence"    | "The pigs are out through the fence"
+// days the chore takes. A fever has none, since no pull draws a household away from one.
+pub table Trouble | season: Season? | urgency: Int? | noun: Str           | excuse: Str {
+  lambing         | :spring         | 3             | "the lambing"       | "The ewes are lambing"
+  ditch           | :spring         | 2             | "a flooded ditch"   | "The ditch has flooded the yard"
+  planting        | :spring         | 1             | "the potatoes"      | "The potatoes have to go in"
+  shearing        | :summer         | 2             | "the shearing"      | "The sheep have to be shorn"
+  swarm           | :summer         | 1             | "swarming bees"     | "The bees are swarming"
+  weeds           | :summer         | 1             | "the turnips"       | "The turnips are choked with weeds"
+  apples          | :autumn         | 2             | "the apple picking" | "The apples are dropping"
+  muck            | :autumn         | 1             | "the muck heap"     | "The muck has to be spread"
+  drifts          | :winter         | 2             | "the snowdrifts"    | "The snow is up to the cowshed eaves"
+  woodpile        | :winter         | 2             | "an empty woodpile" | "We're down to our last logs"
+  fever           | none            | none          | "a fever"           | "There's fever in the house"
+  elm             | none            | 2             | "a fallen elm"      | "An elm is down across our gate"
+  leak            | none            | 2             | "a leaking roof"    | "The rain is coming in on the beds"
+  fence           | none            | 3             | "a broken fence"    | "The pigs are out through the fence"
 }
 
 // A chore takes the same days in each week, up to and including `last_week`. A fever takes them
@@ -65,7 +65,7 @@ fn draw_chore(current: Chores, week: Week, edit rng: Rng) -> Chore {
 
   trouble = rng.choice(likely) else panic("every season has more troubles than chores")
 
-  days = min(trouble.urgency + 3, Day.all.size)
+  days = if trouble.urgency is some(urgency) { urgency + 3 } else { Day.all.size }
   first = rng.below(Day.all.size - days + 1)
   weeks = rng.between(2, 3)
   Chore {
@@ -80,6 +80,11 @@ fn draw_chore(current: Chores, week: Week, edit rng: Rng) -> Chore {
         min(weeks, calendar.weeks_left_in_season(week))
       },
   }
+}
+
+test "every chore but a fever has an urgency, from 1 to 3" {
+  trouble = each(Trouble.all)
+  expect if trouble == :fever { trouble.urgency is none } else { trouble.urgency is some(1..=3) }
 }
 
 test "chores keep to their season, and never fall to the player" (seed: u32) {

@@ -88,7 +88,7 @@ fn ask_around(now: Situation, invitation: Invitation, asked: [Household]) -> Lis
   replies
 }
 
-// Whether all whom this party would put on the roster are free, and it names none of them twice.
+// Whether the whole crew is free, nobody is named twice, and none of the crew has pleaded a chore.
 pub spec fn Party.fits(self, roster: Roster) -> Bool {
   @crew.all_distinct(shift => shift.person)
     and @replies.all_distinct(reply => reply.household)
@@ -96,9 +96,8 @@ pub spec fn Party.fits(self, roster: Roster) -> Bool {
       shift.day == @day and roster.has_none_of(shift.person.household, @day)
     }
     and every reply in @replies {
-      if reply.answer is :no(:chore(_)) {
-        roster.has_none_of(reply.household, @day)
-          and every shift in @crew { shift.person.household != reply.household }
+      if reply.answer is :no(:chore(_, _)) {
+        every shift in @crew { shift.person.household != reply.household }
       }
     }
 }
@@ -244,8 +243,11 @@ pub fn Party.put_on(self, edit roster: Roster) {
         or @replies[..at].any(done => done.household == shift.person.household)
     }
 
-    :no(:chore(trouble)) = reply.answer else continue
-    keep_home(edit roster, reply.household, @day, :plea(trouble, @host))
+    :no(:chore(trouble, _)) = reply.answer else continue
+    is_first_plea = roster.commitment(reply.household, @day) is none
+    if is_first_plea {
+      keep_home(edit roster, reply.household, @day, :plea(trouble, @host))
+    }
   }
 }
 

@@ -31,7 +31,7 @@ test "a household that pleads a chore stays at it" {
   now.memory.record_help(:newcomer, :ashby, favors(9))
   muster(now, Invitation { host: :brandt, stage: :fell, day: :monday }, neighbors, [])
     .put_on(edit now.roster)
-  expect now.answer(:ashby, :newcomer, :monday) == :no(:held_to_plea(:lambing, :brandt))
+  expect now.answer(:ashby, :newcomer, :monday) == :no(:chore(:lambing, :brandt))
 }
 
 test "only the player hears who was told of a chore, and that's the first host to be told" {
@@ -46,7 +46,7 @@ test "only the player hears who was told of a chore, and that's the first host t
   for host in [Household.garner, :dunmore, :holt, :newcomer] {
     party = muster(now, Invitation { host, stage: :fell, day: :monday }, [:ashby], [])
     party.put_on(edit now.roster)
-    heard.push(wording.refusal(:ashby, host, party.refusal_by(:ashby) else panic("they came")))
+    heard.push(wording.refusal(host, party.refusal_by(:ashby) else panic("they came")))
   }
 
   expect heard == [

@@ -1,6 +1,7 @@
 // What the player can look up without spending a week.
 import unicode
 import ./calendar { Day }
+import ./chores { Trouble }
 import ./diary { Entry, Page }
 import ./jobs { Stage }
 import ./party { Party }
@@ -51,7 +52,7 @@ fn reasons(parties: [Party], neighbor: Household) -> Text {
   var days = Map<Text, List<Text>>()
   for party in parties {
     reason = party.refusal_by(neighbor) else continue
-    days.get_or_insert(wording.refusal(neighbor, party.host, reason), []).push(party.day.short)
+    days.get_or_insert(wording.refusal(party.host, reason), []).push(party.day.short)
   }
 
   days
@@ -99,18 +100,16 @@ fn household(village: Village, neighbor: Household) -> Text {
     parts.push("{slight} in week {grudge.week} -{scales.grudge}")
   }
 
-  chore = if now.has_fever(neighbor) {
-    " Laid up with a fever."
-  } else if now.chores.get(neighbor) is some(current) {
-    " Busy with {current.trouble.noun} (urgency {current.trouble.urgency})."
-  } else {
-    ""
-  }
-
+  chore = if now.chores.get(neighbor) is some(current) { busy_with(current.trouble) } else { "" }
   paragraph(
     "  {neighbor.surname.pad_end(10)}",
     "{listed(members)}. Kin to {wording.names(now.kinship.kin_of(neighbor))}.",
   ) + paragraph(" ".repeat(12), "Goodwill {scales.total()}: {parts.join(", ")}.{chore}")
+}
+
+fn busy_with(trouble: Trouble) -> Text {
+  urgency = trouble.urgency else return " Laid up with {trouble.noun}."
+  " Busy with {trouble.noun} (urgency {urgency})."
 }
 
 fn is_on(page: Page, entry: Entry, this_week: Int) -> Bool {

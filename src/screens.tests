@@ -145,7 +145,7 @@ test "ask foretells just what a call brings, with a reason for each refusal" (
         cell = row_of(screen, neighbor.surname)[at]
         given = reasons_for(screen, neighbor, day)
         if village.now.answer(neighbor, :newcomer, day) is :no(reason) {
-          expect cell == "-" and given == [wording.refusal(neighbor, :newcomer, reason)]
+          expect cell == "-" and given == [wording.refusal(:newcomer, reason)]
           expect party.refusal_by(neighbor) == reason
         } else {
           has_come = party.crew.any(shift => shift.person.household == neighbor)
@@ -173,7 +173,7 @@ fn prior_claim(village: Village, neighbor: Household, day: Day) -> Text? {
       return "We're promised to {hosts} that day, to {party.stage.task}."
     }
 
-    if party.refusal_by(neighbor) is some(:chore(trouble)) {
+    if party.refusal_by(neighbor) is some(:chore(trouble, _)) {
       return "{trouble.excuse}. We've told {hosts} that we're staying home."
     }
   }
@@ -182,7 +182,7 @@ fn prior_claim(village: Village, neighbor: Household, day: Day) -> Text? {
 }
 
 fn check_makes_sense(said: [Text], village: Village, neighbor: Household, day: Day) {
-  expect said.all(words => not words.contains("newcomer"))
+  expect said.size <= 1 and said.all(words => not words.contains("newcomer"))
   urgency = village.now.trouble_on(neighbor, day)?.urgency else 0
   if goodwill(village, neighbor) > urgency {
     expect said.first() == prior_claim(village, neighbor, day).map(words => "\"{words}\"")

@@ -246,7 +246,7 @@ test "the player doesn't miss a household with a fever, and what it owes is stil
 test "a neighbor misses the nurse but not the sick, and an earlier absence is left to fade" {
   var village = Village(1)
   village.play(:rest)
-  party = village.wait_for_party(party => party.refusal_by(:ashby) == :chore(:fever))
+  party = village.wait_for_party(party => party.refusal_by(:ashby) == :chore(:fever, none))
   week = village.week()
   earlier = Grudge { cause: :absence, week: 1, stage: :logging }
   village.now.record_help(party.host, :ashby, favors(9))
@@ -300,7 +300,7 @@ test "a chore is pleaded up to the day on which the player ends it, and never af
   expect village.now.chores[:brandt].trouble == :ditch
   village.play(each(Move.help(:brandt), Move.lend(:spade, :brandt)))
   plea = village.diary.find_where(entry => {
-    entry.event is :work(party, _) and party.refusal_by(:brandt) == :chore(:ditch)
+    entry.event is :work(party, _) and party.refusal_by(:brandt) == :chore(:ditch, none)
   }) else panic("the Brandts plead their ditch on Friday")
 
   help = village.diary.find_where(entry => entry.event is :helped(_, _) | :lent(_, _, _))

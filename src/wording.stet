@@ -56,16 +56,23 @@ fn purpose(task: Task) -> Text {
   }
 }
 
+// How a household tells this host of the work that it has already.
+fn other_work(host: Household, shift: Shift) -> Text {
+  if shift.farm == shift.person.household { return "That's our own day to {purpose(shift.task)}." }
+  if shift.farm == :newcomer and host != :newcomer {
+    return "We're promised to the newcomer that day."
+  }
+
+  "We're promised to {name(shift.farm)} that day, to {purpose(shift.task)}."
+}
+
 // What the household says to the host, in quotation marks.
-pub fn refusal(guest: Household, host: Household, reason: Refusal) -> Text {
+pub fn refusal(host: Household, reason: Refusal) -> Text {
   words = match reason {
-    :committed(Shift { task: :plea(trouble, _), .. }) | :chore(trouble) => "{trouble.excuse}."
-    :held_to_plea(trouble, told) =>
+    :working(shift) => other_work(host, shift)
+    :chore(trouble, none) => "{trouble.excuse}."
+    :chore(trouble, some(told)) =>
       "{trouble.excuse}. We've told {name(told)} that we're staying home."
-    :committed(shift) if shift.farm == guest => "That's our own day to {purpose(shift.task)}."
-    :committed(shift) if shift.farm == :newcomer and host != :newcomer =>
-      "We're promised to the newcomer that day."
-    :committed(shift) => "We're promised to {name(shift.farm)} that day, to {purpose(shift.task)}."
     :unreturned(given, returned) => {
       "We came in week {given.week} to {purpose(given.task)}. "
         + if returned == 0 {
@@ -162,7 +169,7 @@ pub fn refusals(party: Party, label: Str) -> Text {
     :no(reason) = reply.answer else continue
     text += paragraph(
       label,
-      "{capitalized(name(reply.household))} said no: {refusal(reply.household, party.host, reason)}",
+      "{capitalized(name(reply.household))} said no: {refusal(party.host, reason)}",
     )
   }
 

@@ -7,30 +7,25 @@ import ./people { Person, neighbors }
 
 test "each refusal names the commitment or the memory behind it" {
   shift = Shift { person: :abel, day: :monday, farm: :holt, task: :stage(:mow) }
-  expect refusal(:ashby, :newcomer, :committed(shift))
+  expect refusal(:newcomer, :working(shift))
     == `"We're promised to the Holts that day, to mow the meadow."`
-  expect refusal(:ashby, :newcomer, :committed(Shift { ..shift, farm: :ashby }))
+  expect refusal(:newcomer, :working(Shift { ..shift, farm: :ashby }))
     == `"That's our own day to mow the meadow."`
-  expect refusal(:ashby, :newcomer, :committed(Shift { ..shift, farm: :newcomer }))
+  expect refusal(:newcomer, :working(Shift { ..shift, farm: :newcomer }))
     == `"We're promised to you that day, to mow the meadow."`
-  expect refusal(:ashby, :holt, :committed(Shift { ..shift, farm: :newcomer }))
+  expect refusal(:holt, :working(Shift { ..shift, farm: :newcomer }))
     == `"We're promised to the newcomer that day."`
-  expect refusal(:ashby, :newcomer, :held_to_plea(:elm, :holt))
+  expect refusal(:newcomer, :chore(:elm, :holt))
     == `"An elm is down across our gate. We've told the Holts that we're staying home."`
-  expect refusal(:ashby, :newcomer, :committed(Shift {
-    ..shift,
-    farm: :ashby,
-    task: :plea(:elm, :holt),
-  })) == `"An elm is down across our gate."`
-
-  expect refusal(:ashby, :newcomer, :unreturned(favors(1), 0))
+  expect refusal(:newcomer, :chore(:elm, none)) == `"An elm is down across our gate."`
+  expect refusal(:newcomer, :unreturned(favors(1), 0))
     == `"We came in week 2 to fell the trees. You've yet to do a thing for us."`
-  expect refusal(:ashby, :newcomer, :chore(:lambing)) == `"The ewes are lambing."`
-  expect refusal(:ashby, :newcomer, :unreturned(favors(3), 1))
+  expect refusal(:newcomer, :chore(:lambing, none)) == `"The ewes are lambing."`
+  expect refusal(:newcomer, :unreturned(favors(3), 1))
     == `"We came in week 2 to fell the trees. That's 3 favors to your 1."`
-  expect refusal(:ashby, :newcomer, :grudge(Grudge { cause: :absence, week: 7, stage: :raising }))
+  expect refusal(:newcomer, :grudge(Grudge { cause: :absence, week: 7, stage: :raising }))
     == `"Where were you in week 7, when we had to raise the barn?"`
-  expect refusal(:ashby, :newcomer, :promised(3)) == `"We've already promised you a day in week 3."`
+  expect refusal(:newcomer, :promised(3)) == `"We've already promised you a day in week 3."`
 }
 
 test "an entry says who turned up, what was missing and who refused" {
@@ -120,7 +115,7 @@ test "any party's entry names its host, its work, and just those who came or ref
     expect brief.contains(guest.surname) == party.crew.any(shift => shift.person.household == guest)
     expect outcome.contains(guest.surname) == unwilling.has(guest)
     expect outcome.contains(
-      "The {guest.surname}s said no: {refusal(guest, host, :unreturned(favors(9 + Int(guest)), 0))}"
+      "The {guest.surname}s said no: {refusal(host, :unreturned(favors(9 + Int(guest)), 0))}"
     ) == unwilling.has(guest)
   }
 }
