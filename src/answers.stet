@@ -1,5 +1,5 @@
 // How a household decides whether to come to a work party, and why it says no.
-import ./bookings { Booking }
+import ./booking { Booking }
 import ./calendar { Day, Week }
 import ./chores { Chores, Trouble }
 import ./memory { Grudge, Help, Memory }
@@ -204,37 +204,4 @@ pub fn Situation.record_help(edit self, giver: Household, receiver: Household, h
   }
 
   @memory.record_help(giver, receiver, help)
-}
-
-// What a household goes by when it's asked about a later week: today's goodwill, none of this
-// week's parties, and just the chores that will last until then.
-pub fn Situation.looking_ahead_to(self, week: Week) -> Situation {
-  var ahead = Situation { ..self, roster: Roster.new() }
-  ahead.chores.retain((_, chore) => chore.last_week >= week)
-  ahead
-}
-
-// No booking is for a week that's past or shares its week, and this week's crew is on the roster.
-pub spec fn Situation.has_sound_bookings(self) -> Bool {
-  @bookings.all_distinct(booking => booking.week) and every booking in @bookings {
-    booking.is_sound()
-      and booking.week >= @week
-      and (booking.week != @week or booking.is_on(@roster))
-  }
-}
-
-pub fn Situation.booking_this_week(self) -> read Booking? {
-  @bookings.first_where(booking => booking.week == @week)
-}
-
-// The week's booking has been held, so its promises end. Those for the new week go on the roster
-// before any neighbor can ask.
-pub fn Situation.next_week(edit self) {
-  proved require @has_sound_bookings()
-  claim @has_sound_bookings() and @roster.leaves_player_free()
-  claim @bookings == (old @bookings).filter(booking => booking.week != old @week)
-
-  @bookings.retain(booking => booking.week != @week)
-  @week += 1
-  @roster = if @booking_this_week() is some(booking) { booking.roster() } else { Roster.new() }
 }

@@ -119,11 +119,3 @@ test "a fever is given ahead of any debt, grudge or promise for a later week" {
   now.bookings = [5, 6, 7, 8, 9].map(week => promise(:bruno, week))
   expect now.answer(:brandt, :newcomer, :monday) == :no(:chore(:fever, none))
 }
-
-test "a fever counts for a later week only if it will last until then" {
-  var now = quiet_week()
-  now.chores[:ashby] = fever_until(7)
-  now.memory.record_help(:newcomer, :ashby, favors(9))
-  expect now.looking_ahead_to(7).answer(:ashby, :newcomer, :saturday) == :no(:chore(:fever, none))
-  expect now.looking_ahead_to(8).answer(:ashby, :newcomer, :monday) == :yes(10)
-}

@@ -1,5 +1,5 @@
 // Checks whole games against the rules, by keeping separate books from the diary alone.
-import ./bookings { Booking }
+import ./booking { Booking }
 import ./calendar { Day }
 import ./diary { Entry, Event }
 import ./helpers { goodwill }

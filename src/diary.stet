@@ -1,5 +1,5 @@
 // What the village diary records. wording.stet puts it into words.
-import ./bookings { Booking }
+import ./booking { Booking }
 import ./calendar { Day, Week }
 import ./chores { Trouble }
 import ./jobs { Job }

@@ -22,7 +22,7 @@ fn favor_for(village: Village, neighbor: Household) -> (Text, Int) {
 
 // The line to type next.
 pub fn next_line(village: Village) -> Text {
-  if village.now.booking_this_week() is some(booking) { return "call {booking.stage.job.name}" }
+  if village.booking_this_week() is some(booking) { return "call {booking.stage.job.name}" }
   in_order: List<Job> = [:wheat, :hay, :field, :well, :barn, :house]
   open = in_order.filter_map(job => {
     village.unbooked_stage(job) catch _ { none }

@@ -159,7 +159,7 @@ test "ask foretells just what a call brings, with a reason for each refusal" (
 // What keeps a household from the player's party, even if its goodwill would bring it, going by the
 // week's booking and by what it did and said at the neighbors' parties.
 fn prior_claim(village: Village, neighbor: Household, day: Day) -> Text? {
-  if village.now.booking_this_week() is some(booking)
+  if village.booking_this_week() is some(booking)
       and booking.day == day
       and booking.guests().has(neighbor) {
     return "We're promised to you that day, to {booking.stage.task}."

@@ -65,7 +65,7 @@ pub fn respond(edit village: Village, line: Str) -> Response {
 
   // Resting and helping are never turned down, unless the week is booked.
   claim if commands.parse(line) returns command {
-    if command is :rest | :help(_) and (old village).now.booking_this_week() is none {
+    if command is :rest | :help(_) and (old village).booking_this_week() is none {
       village.week() == (old village).week() + 1
     }
   }
@@ -130,7 +130,7 @@ fn work_at_home(edit village: Village, chosen: Job?) -> Text {
 
 // With no day given, this picks the best one, and won't waste the week on a short crew.
 fn call_party(edit village: Village, job: Job, chosen: Day?, named: [Household]) -> Text {
-  if village.now.booking_this_week()?.stage.job == job and chosen is none and named.is_empty() {
+  if village.booking_this_week()?.stage.job == job and chosen is none and named.is_empty() {
     return take_turn(edit village, :hold_booking)
   }
 

@@ -238,7 +238,7 @@ test "after a week of helping, nobody thinks less of the player than after a wee
   for typed in start { _ = respond(edit village, typed.line(village)) }
 
   // A booked week allows neither until it's called off.
-  if village.now.booking_this_week()?.stage.job is some(job) { village.cancel(job) }
+  if village.booking_this_week()?.stage.job is some(job) { village.cancel(job) }
   var idle = copy village
   idle.play(:rest)
   for neighbor in people.neighbors {

@@ -1,7 +1,9 @@
 // The whole game's state, and how one week leads to the next.
+part village/bookings
+
 import random { Rng }
 import ./answers { Situation }
-import ./bookings { Booking }
+import ./booking { Booking }
 import ./calendar { Day, Season, Week }
 import ./chores { Trouble }
 import ./diary { Entry, Event }
@@ -46,9 +48,6 @@ pub type Obstacle =
   | too_late_to_stack
   | nothing_booked(Job)
 
-// A booking that too few would promise to come to.
-pub data ShortCrew { party: Party }
-
 pub type Village {
   pub readonly now: Situation,
   pub readonly parties: List<Party> = [],  // the neighbors', this week
@@ -64,7 +63,7 @@ pub type Village {
 
   // Those who have promised a day in this week are on the roster, and no promise is left over from
   // an earlier one.
-  claim @now.has_sound_bookings()
+  claim has_sound_bookings(@now)
 
   // Help is never forgotten.
   claim every method { @now.memory.keeps_all_help((old self).now.memory) }
@@ -144,125 +143,6 @@ pub fn Village.sound_out(self, stage: Stage, day: Day, asked: [Household]) -> Pa
 // The party that each day would give, from Monday to Saturday.
 pub fn Village.sound_out_each_day(self, stage: Stage, asked: [Household]) -> List<Party> {
   Day.all.map(day => @sound_out(stage, day, asked))
-}
-
-// Earliest first.
-pub fn Village.bookings_for(self, job: Job) -> List<Booking> {
-  @now.bookings.filter(booking => booking.stage.job == job)
-}
-
-// The job's open stage, unless it has bookings. Fails with an Obstacle.
-pub fn Village.unbooked_stage(self, job: Job) -> Stage {
-  booked = @bookings_for(job)
-  if not booked.is_empty() { fail Obstacle.booked_for(booked) }
-  @open_stage(job)
-}
-
-// Fails with an Obstacle if this week has a booking.
-pub fn Village.check_week_is_free(self) {
-  if @now.booking_this_week() is some(booking) { fail Obstacle.week_is_booked(booking.stage.job) }
-}
-
-// The job's first stage that's neither done nor booked, if that week will do for it. Fails with an
-// Obstacle.
-fn Village.stage_to_book(self, job: Job, week: Week) -> Stage {
-  if @now.bookings.any(booking => booking.week == week) { fail Obstacle.week_taken(week) }
-  booked = @bookings_for(job)
-  if booked.last() is some(latest) and latest.week > week { fail Obstacle.not_after(latest.week) }
-
-  // A job's bookings are for its next stages, one each.
-  next = @next_stage(job)
-  left = job.stages().filter(stage => not stage.comes_before(next))
-  stage = left.get(booked.size) else fail Obstacle.all_booked(job)
-  if stage.is_solo() {
-    latest = booked.last() else fail Obstacle.needs_no_party(stage)
-    fail Obstacle.home_work_after(stage, latest.week)
-  }
-
-  if not jobs.is_open(stage.window, calendar.season_of(week)) { fail Obstacle.out_of_season(stage) }
-  if stage.is_too_late_in(week) { fail Obstacle.too_late_to_stack }
-  stage
-}
-
-// Whether all is the same, apart from the bookings and the diary.
-spec fn Village.differs_only_in_bookings(self, other: Village) -> Bool {
-  identical(Situation { ..@now, bookings: other.now.bookings }, other.now)
-    and identical(@parties, other.parties)
-    and identical(@trades, other.trades)
-    and identical(@shed, other.shed)
-    and identical(@farms, other.farms)
-    and identical(@rng, other.rng)
-}
-
-// Gets a crew's word for a coming week, which takes no time. Fails with an Obstacle or a ShortCrew.
-pub fn Village.book(edit self, job: Job, week: Int, day: Day, asked: [Household]) -> Booking {
-  // A booking that's turned down changes nothing, and one that's made adds just itself.
-  claim if fails { identical(self, old self) }
-  claim if succeeds {
-    @now.bookings == old @now.bookings + [result] and @differs_only_in_bookings(old self)
-  }
-
-  claim if succeeds {
-    result.made_in == @now.week and result.week == week and 1 <= week - @now.week <= 4
-  }
-
-  // No household promises a day in a week that its fever will last until.
-  claim if succeeds {
-    every household, chore in @now.chores {
-      chore.trouble != :fever or chore.last_week < week or not result.has_promise_from(household)
-    }
-  }
-
-  if week <= @now.week or week - @now.week > bookings.most_weeks_ahead {
-    fail Obstacle.out_of_reach
-  }
-
-  stage = @stage_to_book(job, week)
-  invitation = Invitation { host: :newcomer, stage, day }
-  party = muster(@now.looking_ahead_to(week), invitation, asked, @trades.learned())
-  if not party.is_full() { fail ShortCrew { party } }
-
-  booking = Booking { week, day, stage, crew: party.crew, made_in: @now.week }
-  @now.bookings.push(booking)
-  @note(none, :booked(booking))
-  booking
-}
-
-// Calls off all of the job's bookings, which takes no time. Fails with an Obstacle.
-pub fn Village.cancel(edit self, job: Job) {
-  // All of the job's promises end, and no other does.
-  claim fails == (old @now.bookings).all(booking => booking.stage.job != job)
-  claim if fails { identical(self, old self) }
-  claim if succeeds {
-    @now.bookings == (old @now.bookings).filter(booking => booking.stage.job != job)
-  }
-
-  claim @now.week == old @now.week and identical(@parties, old @parties)
-  claim identical(@now.chores, old @now.chores)
-
-  // Bookings that were made this week cost nothing to call off.
-  claim if (old @now.bookings).all(
-    booking => booking.stage.job != job or booking.made_in == @now.week
-  ) {
-    @differs_only_in_bookings(old self)
-  }
-
-  booked = @bookings_for(job)
-  if booked.is_empty() { fail Obstacle.nothing_booked(job) }
-
-  @now.bookings.retain(booking => booking.stage.job != job)
-  if booked.any(booking => booking.week == @now.week) { @now.roster.release(:newcomer) }
-  for booking in booked {
-    invariant if booked.all(other => other.made_in == @now.week) {
-      identical(@now.memory, old @now.memory)
-    }
-
-    let_down = booking.let_down_in(@now.week)
-    grudge = Grudge { cause: :letdown, week: @now.week, stage: booking.stage }
-    for guest in let_down { @now.memory.record_grudge(guest, :newcomer, grudge) }
-
-    @note(none, :called_off(booking, let_down))
-  }
 }
 
 // Whether each household in this crew, apart from the hosts, has gained a favor with them.
@@ -372,8 +252,8 @@ fn Village.make_move(edit self, move: Move, edit roster: Roster) -> List<Party> 
       parties.push(party)
     }
     :hold_booking => {
-      booking = @now.booking_this_week() else panic("only a booked week has a party to hold")
-      parties.push(booking.assemble(edit roster))
+      booking = @booking_this_week() else panic("only a booked week has a party to hold")
+      parties.push(assemble(booking, edit roster))
     }
     :help(neighbor) => {
       if parties.find_where(party => party.is_open_at(neighbor)) is some(at) {
@@ -403,7 +283,9 @@ fn Village.end_week(edit self, known: Size) {
   @spoil_crops()
   @take_back_tools()
   @diary[known..].sort_by_int(entry => if entry.day is some(day) { Int(day) } else { Day.all.size })
-  @now.next_week()
+  last_week = @now.week
+  @now.week += 1
+  turn_over_bookings(edit @now, last_week)
   @begin_week(@diary[known..].filter_map(entry => entry.event.ended_chore()))
 }
 

@@ -1,6 +1,6 @@
 // Puts refusals, diary entries and obstacles into words.
 import ./answers { Refusal }
-import ./bookings { Booking }
+import ./booking { Booking }
 import ./diary { Entry, Event }
 import ./memory { Grudge }
 import ./party { Party }

@@ -1,9 +1,7 @@
 // Books parties as the player does, by typing.
-import random
-import ./helpers { goodwill, rest_until, say }
-import ./memory { Grudge }
-import ./player
-import ./village { Village, beloved }
+import ../helpers { goodwill, rest_until, say }
+import ../player
+import ../answers { favors, fever_until, quiet_week }
 
 // The last line's reply, in that week of a village where everyone is willing.
 fn reply_in_week(week: Week, lines: Str) -> Text {
@@ -66,11 +64,19 @@ test "a chore counts against a booking only if it will still fall on that day" {
   expect say(edit village, "book well {when} dunmore garner").starts_with("You booked")
 }
 
+test "a fever counts for a later week only if it will last until then" {
+  var now = quiet_week()
+  now.chores[:ashby] = fever_until(7)
+  now.memory.record_help(:newcomer, :ashby, favors(9))
+  expect looking_ahead(now, 7).answer(:ashby, :newcomer, :saturday) == :no(:chore(:fever, none))
+  expect looking_ahead(now, 8).answer(:ashby, :newcomer, :monday) == :yes(10)
+}
+
 test "a booking goes by today's goodwill, even if a grudge will have faded by then" {
   var village = Village(172)
   _ = say(edit village, "call well; call well")
   rest_until(edit village, 10)
-  expect village.now.looking_ahead_to(14).weigh(:fairley, :newcomer, none).grudge == 1
+  expect looking_ahead(village.now, 14).weigh(:fairley, :newcomer, none).grudge == 1
 }
 
 test "a booking is on the page of each household in its crew, and isn't in the week's news" {
@@ -134,7 +140,7 @@ test "a crop that's booked for the last week that it can wait is brought in" {
   _ = say(edit village, "book wheat 15 sat; rest; rest; rest; rest; call wheat")
   _ = say(edit village, "book wheat 20 sat; rest; rest; rest; rest; call wheat")
   expect village.week() == 21
-  expect [jobs.Job.hay, :wheat].all(crop => village.farm(:newcomer).has_finished(crop))
+  expect [Job.hay, :wheat].all(crop => village.farm(:newcomer).has_finished(crop))
 }
 
 test "calling off in the week of the booking leaves the game as if it had never been made" {
@@ -232,7 +238,7 @@ test "a household that promises from its sickbed is seen to be well before it co
 }
 
 // Types the line, and does whatever the reply suggests.
-fn check_hint(village: Village, job: jobs.Job, line: Str) {
+fn check_hint(village: Village, job: Job, line: Str) {
   var later = copy village
   reply = say(edit later, line)
   if reply.cut_text("Try: ").1 is some(hint) {
@@ -247,7 +253,7 @@ fn check_hint(village: Village, job: jobs.Job, line: Str) {
     week = rest.trim_suffix(".").to_int() else panic("it names no week")
     while later.week() <= week {
       expect not later.bookings_for(job).is_empty()
-      later.play(if later.now.booking_this_week() is none { :rest } else { :hold_booking })
+      later.play(if later.booking_this_week() is none { :rest } else { :hold_booking })
     }
 
     expect later.farm(:newcomer).next_stage(job) is some(stage)
