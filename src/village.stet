@@ -1,5 +1,8 @@
 // The whole game's state, and how one week leads to the next.
 part village/bookings
+part village/moves
+part village/obstacles
+part village/tools
 
 import random { Rng }
 import ./answers { Situation }
@@ -19,34 +22,6 @@ import ./trades { Trades }
 
 // Help that comes when it's needed counts for more than a spare hand does.
 pub const favors_when_needed = 2
-
-// What the player does with a week. Work that needs no party is a `work` that asks nobody.
-pub type Move =
-  | work(job: Job, day: Day, asked: List<Household>)
-  | hold_booking
-  | help(Household)
-  | lend(Tool, Household)
-  | make(Tool)
-  | rest
-
-// Why a move or a booking can't be made.
-pub type Obstacle =
-  | finished(Job)
-  | waits_for(job: Job, earlier: Job)
-  | out_of_season(Stage)
-  | not_yours(Job)
-  | tool_is(Tool, Whereabouts)
-  | not_wanted(Tool, Household)
-  | needs_no_party(Stage)
-  | home_work_after(Stage, Week)  // the job's last booked week
-  | booked_for(List<Booking>)     // all of the job's bookings
-  | week_is_booked(Job)
-  | out_of_reach
-  | week_taken(Week)
-  | not_after(Week)
-  | all_booked(Job)
-  | too_late_to_stack
-  | nothing_booked(Job)
 
 pub type Village {
   pub readonly now: Situation,
@@ -109,30 +84,6 @@ pub fn Village.farm(self, owner: Household) -> read Farm {
 
 pub fn Village.is_won(self) -> Bool {
   jobs.farm_jobs.all(job => @farm(:newcomer).has_finished(job))
-}
-
-// Fails with an Obstacle unless the job is the player's, is unfinished and waits for no other.
-fn Village.next_stage(self, job: Job) -> Stage {
-  if not jobs.farm_jobs.has(job) { fail Obstacle.not_yours(job) }
-  farm = @farm(:newcomer)
-  stage = farm.next_stage(job) else fail Obstacle.finished(job)
-  if job.after is some(earlier) and not farm.has_finished(earlier) {
-    fail Obstacle.waits_for(job, earlier)
-  }
-
-  stage
-}
-
-// The stage of this job that the player could work on this week. Fails with an Obstacle.
-pub fn Village.open_stage(self, job: Job) -> Stage {
-  stage = @next_stage(job)
-  if not jobs.is_open(stage.window, @season()) { fail Obstacle.out_of_season(stage) }
-  if shed.needed_for(stage) is some(tool) { @check_tool(tool, :at_home) }
-  stage
-}
-
-fn Village.check_tool(self, tool: Tool, wanted: Whereabouts) {
-  if @shed[tool] != wanted { fail Obstacle.tool_is(tool, @shed[tool]) }
 }
 
 // Who would come if the player called this party. Calling it gives just this result.
@@ -211,69 +162,6 @@ pub fn Village.play(edit self, move: Move) {
   @end_week(known)
 }
 
-// Returns the week's parties, with the player's part in them. Fails with an Obstacle.
-fn Village.make_move(edit self, move: Move, edit roster: Roster) -> List<Party> {
-  proved require identical(roster, @now.roster)
-  claim @now.week == old @now.week and identical(@now.bookings, old @now.bookings)
-
-  claim identical(@now.chores, old @now.chores)
-  claim every household: Household { @now.memory.adds_no_blame(old @now.memory, household) }
-
-  // Nobody is dropped from the neighbors' parties.
-  claim if succeeds {
-    result.size >= (old @parties).size and every at, party in old @parties {
-      result[at].host == party.host and every shift in party.crew { result[at].crew.has(shift) }
-    }
-  }
-
-  // A booked week has its party, and all of its crew are on the roster.
-  claim if succeeds {
-    every booking in old @now.bookings {
-      booking.week != old @now.week
-        or (booking.crew.all(shift => roster.shifts.has(shift))
-          and result.any(party => party.host == :newcomer and party.crew == booking.crew))
-    }
-  }
-
-  // The player's help is either recorded already, or will be when the party is held.
-  claim if succeeds and move is :help(neighbor) | :lend(_, neighbor) {
-    @now.memory.favors(:newcomer, neighbor) > (old @now.memory).favors(:newcomer, neighbor)
-      or result.any(
-        party => party.host == neighbor and party.crew.any(shift => shift.person == :you)
-      )
-  }
-
-  if move != :hold_booking { @check_week_is_free() }
-  var parties = copy @parties
-  match move {
-    :work(job, day, asked) => {
-      party = @sound_out(@unbooked_stage(job), day, asked)
-      party.put_on(edit roster)
-      parties.push(party)
-    }
-    :hold_booking => {
-      booking = @booking_this_week() else panic("only a booked week has a party to hold")
-      parties.push(assemble(booking, edit roster))
-    }
-    :help(neighbor) => {
-      if parties.find_where(party => party.is_open_at(neighbor)) is some(at) {
-        @join(edit parties[at], edit roster)
-      } else {
-        @help_at_home(neighbor, edit roster)
-      }
-    }
-    :lend(tool, neighbor) => @lend(tool, neighbor, edit roster)
-    :make(tool) => {
-      @check_tool(tool, :unmade)
-      @shed[tool] = :at_home
-      @note(:monday, :made(tool))
-    }
-    :rest => @note(none, :rested)
-  }
-
-  parties
-}
-
 // `known` is how many entries the diary had when the week began.
 fn Village.end_week(edit self, known: Size) {
   claim identical(@now.memory, old @now.memory) and @now.week == old @now.week + 1
@@ -305,61 +193,6 @@ fn Village.renew_yearly_jobs(edit self) {
     edit farm = @farms.get(owner) else panic("every household has a farm")
     for job in Job.all {
       if job.kind != :building and farm.has_finished(job) { farm.start_over(job) }
-    }
-  }
-}
-
-fn Village.join(edit self, edit party: Party, edit roster: Roster) {
-  proved require roster.leaves_player_free()
-  claim party.host == old party.host and party.crew.any(shift => shift.person == :you)
-
-  roster.assign(party.join(@trades.learned()))
-  for household in party.guests() + [party.host] {
-    if household != :newcomer { @now.memory.record_company(household, @now.week) }
-  }
-}
-
-// Sees a neighbor's chore through to its end, or does odd jobs if they have none. Help with a
-// chore, like a loan, comes on its last day, so that it's still a true excuse for the week's
-// parties. The chore stays until the week turns over, so a fever that's nursed still spares blame.
-fn Village.help_at_home(edit self, neighbor: Household, edit roster: Roster) {
-  proved require roster.leaves_player_free()
-  claim @now.memory.favors(:newcomer, neighbor) > (old @now.memory).favors(:newcomer, neighbor)
-
-  (day, task, favors) = if @now.chores.get(neighbor) is some(chore) {
-    (chore.last_day, Task.chore(chore.trouble), favors_when_needed)
-  } else {
-    (Day.saturday, Task.odd_jobs, 1)
-  }
-
-  roster.assign(Shift { person: :you, day, farm: neighbor, task })
-  @note(day, :helped(neighbor, task))
-  @credit_player(neighbor, day, task, favors)
-}
-
-// The right tool ends a neighbor's chore, but the player has to do without it for a while.
-fn Village.lend(edit self, tool: Tool, neighbor: Household, edit roster: Roster) {
-  proved require roster.leaves_player_free()
-  claim if succeeds {
-    @now.memory.favors(:newcomer, neighbor) > (old @now.memory).favors(:newcomer, neighbor)
-  }
-
-  @check_tool(tool, :at_home)
-  chore = @now.chores.get(neighbor) else fail Obstacle.not_wanted(tool, neighbor)
-  if shed.cure_for(chore.trouble) != tool { fail Obstacle.not_wanted(tool, neighbor) }
-
-  @shed[tool] = :lent(neighbor, @now.week + shed.weeks_on_loan)
-  roster.assign(Shift { person: :you, day: chore.last_day, farm: neighbor, task: :loan(tool) })
-
-  @note(chore.last_day, :lent(tool, neighbor, chore.trouble))
-  @credit_player(neighbor, chore.last_day, :loan(tool), shed.favors_for_a_loan)
-}
-
-fn Village.take_back_tools(edit self) {
-  for tool in Tool.all {
-    if @shed[tool] is :lent(borrower, back_in_week) and back_in_week == @now.week + 1 {
-      @shed[tool] = :at_home
-      @note(none, :returned(tool, borrower))
     }
   }
 }
