@@ -52,16 +52,6 @@ pub fn Situation.has_fever(self, household: Household) -> Bool {
   @chores.get(household)?.trouble == :fever
 }
 
-// Whether each household that has a fever at both times has just the fever that it knew of earlier,
-// and that fever's last week hasn't passed.
-pub spec fn Situation.prolongs_no_fever(self, earlier: Situation) -> Bool {
-  every household, known in earlier.chores {
-    known.trouble != :fever
-      or not @has_fever(household)
-      or (@chores.get(household) == known and known.last_week >= @week)
-  }
-}
-
 // With no day, this leaves out the household's chores. A fever is never weighed.
 pub fn Situation.weigh(self, guest: Household, host: Household, day: Day?) -> Scales {
   is_newcomer = host == :newcomer

@@ -1,0 +1,78 @@
+// Holding the week's parties: what gets built, who earns a favor and who is missed.
+part of village
+
+// Whether each household in this crew, apart from the hosts, has gained a favor with them.
+spec fn has_credited(later: Memory, earlier: Memory, party: Party) -> Bool {
+  every shift in party.crew {
+    guest = shift.person.household
+    guest == party.host or later.favors(guest, party.host) > earlier.favors(guest, party.host)
+  }
+}
+
+// Hosts look for those who owed them when the week began, which is what the board showed.
+fn Village.hold_all(edit self, parties: [Party], roster: Roster) {
+  claim every party in parties { has_credited(@now.memory, old @now.memory, party) }
+  claim every household: Household {
+    if (old @now).has_fever(household) { @now.memory.adds_no_blame(old @now.memory, household) }
+  }
+
+  by_day = parties.sorted_by(party => Int(party.day))
+  absentees = by_day.map(party => party.absentees(@now, roster))
+  prove every missed in absentees {
+    every absentee in missed { not @now.has_fever(absentee) }
+  }
+
+  for at, party in by_day {
+    invariant @now.memory.keeps_all_help(old @now.memory)
+    invariant every held in by_day[..at] { has_credited(@now.memory, old @now.memory, held) }
+    invariant every household: Household {
+      if (old @now).has_fever(household) { @now.memory.adds_no_blame(old @now.memory, household) }
+    }
+
+    @hold(party, roster)
+    for absentee in absentees[at] {
+      invariant every household: Household {
+        if (old @now).has_fever(household) { @now.memory.adds_no_blame(old @now.memory, household) }
+      }
+
+      @now.memory.record_grudge(party.host, absentee, Grudge {
+        cause: :absence,
+        week: @now.week,
+        stage: party.stage,
+      })
+    }
+
+    if not absentees[at].is_empty() { @note(party.day, :noticed(party.host, absentees[at])) }
+  }
+}
+
+// Turning up is a favor, whether or not the crew was enough.
+fn Village.hold(edit self, party: Party, roster: Roster) {
+  claim has_credited(@now.memory, old @now.memory, party)
+  claim every household: Household { @now.memory.adds_no_blame(old @now.memory, household) }
+
+  edit farm = @farms.get(party.host) else panic("every household has a farm")
+  is_built = farm.work(party.stage, party.day, roster, @trades.learned())
+  @note(party.day, :work(party, is_built))
+
+  task = Task.stage(party.stage)
+  guests = party.guests()
+  for at, guest in guests {
+    invariant @now.memory.keeps_all_help(old @now.memory)
+    invariant every household: Household { @now.memory.adds_no_blame(old @now.memory, household) }
+    invariant every done in guests[..at] {
+      @now.memory.favors(done, party.host) > (old @now.memory).favors(done, party.host)
+    }
+
+    if guest != :newcomer {
+      @now.record_help(guest, party.host, Help { favors: 1, week: @now.week, task })
+      continue
+    }
+
+    was_needed = is_built and party.crew.size == party.stage.places().size
+    @credit_player(party.host, party.day, task, if was_needed { favors_when_needed } else { 1 })
+    trade = @trades.lesson_at(party) else continue
+    is_learned = @trades.study(trade)
+    @note(party.day, :lesson(trade, is_learned))
+  }
+}
