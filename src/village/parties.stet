@@ -30,19 +30,7 @@ fn Village.hold_all(edit self, parties: [Party], roster: Roster) {
     }
 
     @hold(party, roster)
-    for absentee in absentees[at] {
-      invariant every household: Household {
-        if (old @now).has_fever(household) { @now.memory.adds_no_blame(old @now.memory, household) }
-      }
-
-      @now.memory.record_grudge(party.host, absentee, Grudge {
-        cause: :absence,
-        week: @now.week,
-        stage: party.stage,
-      })
-    }
-
-    if not absentees[at].is_empty() { @note(party.day, :noticed(party.host, absentees[at])) }
+    @notice_absences(party, absentees[at])
   }
 }
 
@@ -51,28 +39,71 @@ fn Village.hold(edit self, party: Party, roster: Roster) {
   claim has_credited(@now.memory, old @now.memory, party)
   claim every household: Household { @now.memory.adds_no_blame(old @now.memory, household) }
 
+  is_built = @work_on_stage(party, roster)
+  guests = party.guests()
+  @credit_neighbors(party, guests)
+  if guests.has(:newcomer) {
+    @reward_player(party, is_built)
+    @teach_player(party)
+  }
+}
+
+// Returns whether the crew finished it.
+fn Village.work_on_stage(edit self, party: Party, roster: Roster) -> Bool {
   edit farm = @farms.get(party.host) else panic("every household has a farm")
   is_built = farm.work(party.stage, party.day, roster, @trades.learned())
   @note(party.day, :work(party, is_built))
+  is_built
+}
 
-  task = Task.stage(party.stage)
-  guests = party.guests()
+// Each of the guests but the player earns one favor.
+fn Village.credit_neighbors(edit self, party: Party, guests: [Household]) {
+  claim every guest in guests {
+    guest == :newcomer
+      or @now.memory.favors(guest, party.host) > (old @now.memory).favors(guest, party.host)
+  }
+
+  claim every household: Household { @now.memory.adds_no_blame(old @now.memory, household) }
+
+  help = Help { favors: 1, week: @now.week, task: :stage(party.stage) }
   for at, guest in guests {
     invariant @now.memory.keeps_all_help(old @now.memory)
     invariant every household: Household { @now.memory.adds_no_blame(old @now.memory, household) }
     invariant every done in guests[..at] {
-      @now.memory.favors(done, party.host) > (old @now.memory).favors(done, party.host)
+      done == :newcomer
+        or @now.memory.favors(done, party.host) > (old @now.memory).favors(done, party.host)
     }
 
-    if guest != :newcomer {
-      @now.record_help(guest, party.host, Help { favors: 1, week: @now.week, task })
-      continue
-    }
-
-    was_needed = is_built and party.crew.size == party.stage.places().size
-    @credit_player(party.host, party.day, task, if was_needed { favors_when_needed } else { 1 })
-    trade = @trades.lesson_at(party) else continue
-    is_learned = @trades.study(trade)
-    @note(party.day, :lesson(trade, is_learned))
+    if guest != :newcomer { @now.record_help(guest, party.host, help) }
   }
+}
+
+fn Village.reward_player(edit self, party: Party, is_built: Bool) {
+  was_needed = is_built and party.crew.size == party.stage.places().size
+  favors = if was_needed { favors_when_needed } else { 1 }
+  @credit_player(party.host, party.day, :stage(party.stage), favors)
+}
+
+fn Village.teach_player(edit self, party: Party) {
+  trade = @trades.lesson_at(party) else return
+  is_learned = @trades.study(trade)
+  @note(party.day, :lesson(trade, is_learned))
+}
+
+fn Village.notice_absences(edit self, party: Party, absentees: [Household]) {
+  claim every household: Household {
+    absentees.has(household) or @now.memory.adds_no_blame(old @now.memory, household)
+  }
+
+  if absentees.is_empty() { return }
+  grudge = Grudge { cause: :absence, week: @now.week, stage: party.stage }
+  for absentee in absentees {
+    invariant every household: Household {
+      absentees.has(household) or @now.memory.adds_no_blame(old @now.memory, household)
+    }
+
+    @now.memory.record_grudge(party.host, absentee, grudge)
+  }
+
+  @note(party.day, :noticed(party.host, absentees))
 }
