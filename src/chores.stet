@@ -3,23 +3,26 @@ import random { Rng }
 import ./calendar { Day, Season, Week }
 import ./people { Household, neighbors }
 
-// `urgency` is how many favors' worth of pull it takes to draw a household away, and sets how many
-// days the chore takes. A fever has none, since no pull draws a household away from one.
-pub table Trouble | season: Season? | urgency: Int? | noun: Str           | excuse: Str {
-  lambing         | :spring         | 3             | "the lambing"       | "The ewes are lambing"
-  ditch           | :spring         | 2             | "a flooded ditch"   | "The ditch has flooded the yard"
-  planting        | :spring         | 1             | "the potatoes"      | "The potatoes have to go in"
-  shearing        | :summer         | 2             | "the shearing"      | "The sheep have to be shorn"
-  swarm           | :summer         | 1             | "swarming bees"     | "The bees are swarming"
-  weeds           | :summer         | 1             | "the turnips"       | "The turnips are choked with weeds"
-  apples          | :autumn         | 2             | "the apple picking" | "The apples are dropping"
-  muck            | :autumn         | 1             | "the muck heap"     | "The muck has to be spread"
-  drifts          | :winter         | 2             | "the snowdrifts"    | "The snow is up to the cowshed eaves"
-  woodpile        | :winter         | 2             | "an empty woodpile" | "We're down to our last logs"
-  fever           | none            | none          | "a fever"           | "There's fever in the house"
-  elm             | none            | 2             | "a fallen elm"      | "An elm is down across our gate"
-  leak            | none            | 2             | "a leaking roof"    | "The rain is coming in on the beds"
-  fence           | none            | 3             | "a broken fence"    | "The pigs are out through the fence"
+// How many favors' worth of pull it takes to draw a household away from a chore. It also sets how
+// many days the chore takes.
+pub type Urgency = Int where 1 <= it <= 3
+
+// A fever has no urgency, since no pull draws a household away from one.
+pub table Trouble | season: Season? | urgency: Urgency? | noun: Str           | excuse: Str {
+  lambing         | :spring         | 3                 | "the lambing"       | "The ewes are lambing"
+  ditch           | :spring         | 2                 | "a flooded ditch"   | "The ditch has flooded the yard"
+  planting        | :spring         | 1                 | "the potatoes"      | "The potatoes have to go in"
+  shearing        | :summer         | 2                 | "the shearing"      | "The sheep have to be shorn"
+  swarm           | :summer         | 1                 | "swarming bees"     | "The bees are swarming"
+  weeds           | :summer         | 1                 | "the turnips"       | "The turnips are choked with weeds"
+  apples          | :autumn         | 2                 | "the apple picking" | "The apples are dropping"
+  muck            | :autumn         | 1                 | "the muck heap"     | "The muck has to be spread"
+  drifts          | :winter         | 2                 | "the snowdrifts"    | "The snow is up to the cowshed eaves"
+  woodpile        | :winter         | 2                 | "an empty woodpile" | "We're down to our last logs"
+  fever           | none            | none              | "a fever"           | "There's fever in the house"
+  elm             | none            | 2                 | "a fallen elm"      | "An elm is down across our gate"
+  leak            | none            | 2                 | "a leaking roof"    | "The rain is coming in on the beds"
+  fence           | none            | 3                 | "a broken fence"    | "The pigs are out through the fence"
 }
 
 // A chore takes the same days in each week, up to and including `last_week`. A fever takes them
@@ -82,9 +85,9 @@ fn draw_chore(current: Chores, week: Week, edit rng: Rng) -> Chore {
   }
 }
 
-test "every chore but a fever has an urgency, from 1 to 3" {
+test "every chore but a fever has an urgency" {
   trouble = each(Trouble.all)
-  expect if trouble == :fever { trouble.urgency is none } else { trouble.urgency is some(1..=3) }
+  expect (trouble.urgency is none) == (trouble == :fever)
 }
 
 test "chores keep to their season, and never fall to the player" (seed: u32) {

@@ -41,6 +41,10 @@ fn Village.hold(edit self, party: Party, roster: Roster) {
 
   is_built = @work_on_stage(party, roster)
   guests = party.guests()
+  prove every shift in party.crew {
+    shift.person.household == party.host or guests.has(shift.person.household)
+  }
+
   @credit_neighbors(party, guests)
   if guests.has(:newcomer) {
     @reward_player(party, is_built)
@@ -79,6 +83,8 @@ fn Village.credit_neighbors(edit self, party: Party, guests: [Household]) {
 }
 
 fn Village.reward_player(edit self, party: Party, is_built: Bool) {
+  claim @now.memory.favors(:newcomer, party.host) > (old @now.memory).favors(:newcomer, party.host)
+
   was_needed = is_built and party.crew.size == party.stage.places().size
   favors = if was_needed { favors_when_needed } else { 1 }
   @credit_player(party.host, party.day, :stage(party.stage), favors)
