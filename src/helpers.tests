@@ -18,6 +18,12 @@ pub fn say(edit village: Village, lines: Str) -> Text {
   unwrapped(reply)
 }
 
+// The reply to this line, as it's laid out.
+pub fn shown(village: Village, line: Str) -> Text {
+  var same = copy village
+  session.respond(edit same, line).text
+}
+
 pub fn rest_until(edit village: Village, week: Week) {
   while village.week() < week { village.play(:rest) }
 }

@@ -3,6 +3,7 @@ import ./calendar { Day }
 import ./helpers { goodwill }
 import ./jobs { Job }
 import ./people { Household, neighbors }
+import ./session
 import ./shed
 import ./village { Village }
 
@@ -46,4 +47,16 @@ pub fn next_line(village: Village) -> Text {
   }) else panic("there are neighbors")
 
   favor_for(village, neighbor).0
+}
+
+pub type WeeksPlayed = Int where 0 <= it <= 24
+
+// A village some way into a game, with a lazy week now and then to stir up some grudges.
+pub fn played(seed: Int, weeks: Int) -> Village {
+  var village = Village(seed)
+  for week in 1..=weeks {
+    _ = session.respond(edit village, if week % 4 == 0 { "rest" } else { next_line(village) })
+  }
+
+  village
 }

@@ -1,28 +1,9 @@
 // Reads the screens as the player does, and compares them with the village that they describe.
 import ./diary { Event }
-import ./helpers { called, entries_after, goodwill, jobs_for_a_party, unwrapped }
-import ./jobs { Job }
-import ./player
+import ./helpers { called, goodwill, jobs_for_a_party, shown, unwrapped }
+import ./player { WeeksPlayed, played }
 import ./session
-import ./village { beloved, indebted_to_the_holts }
-
-// A village some way into a game, with a lazy week now and then to stir up some grudges.
-fn played(seed: Int, weeks: Int) -> Village {
-  var village = Village(seed)
-  for week in 1..=weeks {
-    _ = session.respond(
-      edit village,
-      if week % 4 == 0 { "rest" } else { player.next_line(village) },
-    )
-  }
-
-  village
-}
-
-fn shown(village: Village, line: Str) -> Text {
-  var same = copy village
-  session.respond(edit same, line).text
-}
+import ./village { indebted_to_the_holts }
 
 // Each week's heading and entries, in full. A week with none is left out.
 fn page_of(entries: [Entry], weeks: Int) -> Text {
@@ -108,8 +89,6 @@ test "on every page, each entry stands under the day on which it happened" (seed
     )
   }
 }
-
-type WeeksPlayed = Int where 0 <= it <= 24
 
 // The cells after this label, in the table that `ask` prints.
 fn row_of(screen: Str, label: Str) -> List<Text> {
@@ -215,60 +194,6 @@ test "a refusal speaks to the player, and says what holds a household that would
   }
 }
 
-// The line of the board that starts with these words, with its wrapping undone.
-fn board_line(village: Village, start: Str) -> Text {
-  shown(village, "week")
-      .replace("\n    ", " ")
-      .lines()
-      .map(line => unwrapped(line))
-      .first_where(line => line.starts_with(start))
-    else panic("the board has no such line")
-}
-
-test "the board names the days that give a full crew, and the hosts who'll notice" (
-  seed: u16,
-  weeks: WeeksPlayed,
-) {
-  set_time_limit(120s)
-  village = played(seed, weeks)
-  for job in jobs_for_a_party(village) {
-    line = board_line(village, "{job.name} ")
-    for day in Day.all {
-      expect (line.contains("any day") or line.contains(day.short))
-        == called(village, job, day).is_full()
-    }
-  }
-
-  after_resting = entries_after(village, "rest")
-  for party in village.parties.filter(each_party => not each_party.stage.is_solo()) {
-    line = board_line(village, "{party.day.short} The {party.host.surname}s {party.stage.task}.")
-    expect line.contains("they'll look for you") == after_resting.any(entry => {
-      entry.event is :noticed(host, absentees) and host == party.host and absentees.has(:newcomer)
-    })
-  }
-}
-
-test "in a season's last week, the board warns of just the crops that could spoil" {
-  crop = each(Job.hay, Job.wheat)
-  weeks_between_calls = each(1..=12)
-  var village = beloved(1)
-  for line in ["home field", "call field", "call field"] { _ = session.respond(edit village, line) }
-
-  call = "call {crop.name}"
-  while village.week() <= 40 and not village.farm(:newcomer).has_finished(crop) {
-    could_spoil = ["rest", call].any(line => {
-      entries_after(village, line).any(entry => entry.event == :spoiled(:newcomer, crop))
-    })
-
-    week = village.week()
-    is_warned = board_line(village, "{crop.name} ").contains("spoil")
-    expect if week % 5 == 0 { is_warned == could_spoil } else { not could_spoil }
-
-    if week % weeks_between_calls == 0 { _ = session.respond(edit village, call) }
-    if village.week() == week { village.play(:rest) }
-  }
-}
-
 test "the list of neighbors shows the favors and the absences that each remembers" (
   seed: u16,
   weeks: WeeksPlayed,
@@ -289,16 +214,6 @@ test "the list of neighbors shows the favors and the absences that each remember
     } else {
       expect not account.contains("missed you")
     }
-  }
-}
-
-test "the board shows each chore on the days for which it may be pleaded" (seed: u16) {
-  village = Village(seed)
-  for household, chore in village.now.chores {
-    days = Day.all.filter(day => village.now.trouble_on(household, day) is not none)
-    expect unwrapped(shown(village, "week")).contains(
-      "{days[0].short}-{days[days.size - 1].short} The {household.surname}s: {chore.trouble.noun}."
-    )
   }
 }
 

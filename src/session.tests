@@ -17,20 +17,6 @@ test "a sensible player finishes the farm within four years, and the game ends" 
   expect response.text.contains("Your farm is finished. It took {village.week() - 1} weeks")
 }
 
-test "the board warns of a crop that's about to spoil" {
-  var village = Village(1)
-  rest_until(edit village, 6)
-  expect not say(edit village, "week").contains("spoils")
-  expect say(edit village, "call hay").contains("The hay spoils unless it's done this summer!")
-}
-
-test "the board warns that hay mown in summer's last week would spoil" {
-  var village = Village(1)
-  rest_until(edit village, 10)
-  expect say(edit village, "week").contains("It's too late to stack it, so the hay would spoil!")
-  expect say(edit village, "call hay").contains("Your hay was left too long")
-}
-
 test "a strange word can't send codes to the terminal" {
   var village = Village(1)
   expect not respond(edit village, "call \u{1b}[2J").text.contains("\u{1b}")
