@@ -154,19 +154,23 @@ test "calling off later lets the crew down" with scenarios {
 }
 
 test "a household with a fever stays home despite its goodwill, and isn't missed" with scenarios {
-  check_game("laid_up", 58, "help eklund; neighbors; ask well; call well wed eklund corrigan")
+  check_game(
+    "fever_outweighs_goodwill",
+    58,
+    "help eklund; neighbors; ask well; call well wed eklund corrigan",
+  )
 }
 
 test "a host misses the nurse, and not the household that's nursed" with scenarios {
-  check_game("nursed", 58, "call well; help eklund; ask well")
+  check_game("nursed_household_not_missed", 58, "call well; help eklund; ask well")
 }
 
 test "a neighbor's party does without a household that has a fever" with scenarios {
-  check_game("sickbed", 323, "rest; rest; rest; diary 3")
+  check_game("fever_at_a_neighbors_party", 323, "rest; rest; rest; diary 3")
 }
 
 test "nursing earns two favors, ends the fever and is no excuse" with scenarios {
-  check_game("nursing", 44, "call well; help holt")
+  check_game("nursing_earns_two_favors", 44, "call well; help holt")
 }
 
 test "a household with a fever promises only a day after it" with scenarios {
@@ -274,7 +278,7 @@ test "the board describes the earliest of the least short days, and a call the b
 }
 
 test "a whole game ends with the farm finished" with scenarios {
-  seasons = """
+  lines = """
     home field; call field; call field; call wheat; call well
     help corrigan; lend spade brandt; call hay; lend saw fairley; call hay
     help dunmore; help eklund; call wheat; call wheat; home barn
@@ -286,5 +290,5 @@ test "a whole game ends with the farm finished" with scenarios {
     help fairley; lend ladder dunmore; lend saw brandt; help ashby; help eklund
     help holt; call barn; lend saw holt; call house; home house
     """
-  check_game("whole_game", 1, seasons)
+  check_game("whole_game", 1, lines)
 }

@@ -1,7 +1,7 @@
 import random
 import ./audit { Books }
 import ./diary { Event }
-import ./helpers { goodwill, rest_until, say }
+import ./helpers { goodwill }
 import ./player
 import ./shed { Tool }
 

@@ -195,6 +195,19 @@ test "calling off the booked week frees the crew, and the neighbors' parties sta
   expect say(edit village, "rest").starts_with("From the village diary, week 2 Thu The Garners")
 }
 
+test "a household that's called off is missed like any other, unless it has a fever" {
+  var village = Village(177)
+  _ = village.book(:well, 2, :thursday, [:brandt, :corrigan])
+  village.play(:rest)
+  expect village.now.has_fever(:brandt) and not village.now.has_fever(:corrigan)
+  for guest in [Household.brandt, :corrigan] { village.now.record_help(:eklund, guest, favors(9)) }
+
+  village.cancel(:well)
+  village.play(:rest)
+  expect village.now.memory.grudge(:eklund, :brandt, 3) is none
+  expect village.now.memory.grudge(:eklund, :corrigan, 3) is not none
+}
+
 test "calling off another job leaves this week's party booked" {
   var village = beloved(1)
   _ = say(edit village, "rest; book well 3 mon; book hay 6 mon; rest; cancel hay")
