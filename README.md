@@ -1,25 +1,69 @@
 # A Hundred Helping Hands
 
-A terminal game, in which you build up a farm in a village whose only currency is remembered help. Your field, well, hay, wheat, barn and house take a hundred neighbors' hands between them. The game ends when all six are done, and two years (40 weeks) is a good time.
+This is a terminal game about getting things done in a village where nobody works for money. You arrive with a tent, and you want a field, a well, hay, wheat, a barn and a house. Most of that work takes a crew of neighbors with the right trades, all on the same day, and they remember who has helped them and who has stayed away.
+
+The game ends when all six jobs are done. A year has four seasons of five weeks, and a week has six working days. There is no deadline, but two years is a good time.
+
+## Building it
+You need the Stet toolchain. From this folder, run:
 
     stet build
     tmp/main             # a random village
     tmp/main --seed 1    # the same village every time
 
-## Playing
-Each week shows the neighbors' work parties, their urgent chores, and what could be done on your farm. You type one line. Three letters are enough for any word.
+A game isn't saved, but the same seed and the same commands always give the same game.
 
-| These take the week | |
+## A first two weeks
+This is `tmp/main --seed 1`. You nurse the Ashbys through a fever, and they come to dig your well. The lines that you type are marked here with `>`, and `...` stands for lines that are left out.
+
+```
+...
+== Week 1, year 1: 5 weeks of spring left ================== 0 of 100 hands ==
+Work parties
+  Tue      The Holts build the house walls. You could learn from the masons.
+  Fri      The Garners thatch the house. You could learn from the thatchers.
+Urgent chores
+  Mon-Sat  The Ashbys: a fever.
+  Mon-Fri  The Eklunds: a fallen elm. You could lend your saw.
+Your farm
+  field  Grub out the brush: you can do it at home.
+  well   Dig the well shaft: a full crew would come any day.
+...
+This is village number 1. What will you do?
+> help ashby
+
+From the village diary, week 1
+...
+  Sat  You went over to the Ashbys to deal with a fever.
+       The Ashbys count that as 2 favors, so they owe you 2.
+...
+What will you do?
+> call well
+
+From the village diary, week 2
+  Mon  You called a party to dig the well shaft. Turned up: you; Abel Ashby;
+       Bruno (mason), Berta and Ben Brandt. The shaft has struck water.
+       - The Dunmores said no: "The pigs are out through the fence."
+       - The Garners said no: "There's fever in the house."
+...
+```
+
+## How to play
+Each week begins with the board, which shows the neighbors' work parties, their urgent chores, and what could be done on your farm. You spend the week on one of these moves. Three letters are enough for any word.
+
+| Move | What it does |
 |-|-|
 | `home`, `home barn` | Do a stage that one person can do. |
-| `home ladder` | Make a tool: a ladder or a handcart. |
-| `call well` | Call a work party on the best day. If no day gives a full crew, you keep the week. In the week that it's booked for, this holds the booked party. |
-| `call well wed brandt corrigan` | Name the day, to go ahead whatever happens, or the households to ask. |
+| `home ladder` | Make a ladder or a handcart. |
+| `call well` | Call a work party on the best day, or hold the one that's booked for this week. If no day gives a full crew, you keep the week. |
+| `call well wed brandt corrigan` | Name the day, to go ahead whatever happens, or name the households to ask. |
 | `help holt` | Join their party, or else end their chore, or else do odd jobs. |
-| `lend saw eklund` | End a chore with the tool that it needs. |
+| `lend saw eklund` | End a chore with the tool that it needs. The tool is away for four weeks. |
 | `rest` | Let the week go by. |
 
-| These take no time | |
+The other commands take no time.
+
+| Command | What it does |
 |-|-|
 | `book hay 6 tue`, `book hay 6 tue holt garner` | Get a crew's word for the job's next unbooked stage, one to four weeks ahead. |
 | `cancel hay` | Call off all of that job's bookings. |
@@ -27,53 +71,46 @@ Each week shows the neighbors' work parties, their urgent chores, and what could
 | `neighbors` | See each household's trades, kin and goodwill. |
 | `farm` | See your farm, and the crew that each stage needs. |
 | `diary`, `diary 7`, `diary holt`, `diary all` | Read last week, any week, your dealings with a household, or everything. |
-| `week`, `?`, `quit` | See the news again, see the commands, or leave. |
+| `week`, `?`, `quit` | See the board again, see the commands, or leave. |
 
-A household comes when its goodwill outweighs that day's chore, and each visit uses up a favor. So help before you need help, most of all those with rare trades. Turn up for those you owe, because they notice. Clear the field early, since wheat is only sown in spring.
+**Help before you need help.** A household that's free comes when its goodwill is above zero, and above the urgency (1 to 3) of any chore that it has that day. Each visit uses up a favor. You earn one favor as a spare hand or for odd jobs, two for completing a crew or ending a chore, and three for a loan. A day at a neighbor's party is also a lesson in a trade, and two lessons teach it.
 
-The best day for a `call` is the one that leaves the fewest places empty. Among those, it gives the least offense: each host who would miss you counts 2 if proud and 1 otherwise, whatever they hold against you already. Then it takes the fewest households, and then it's the earliest.
+**Turn up for those you owe,** because they notice. The best day for a `call` allows for that. It's the day that leaves the fewest places empty, and among those the one that gives the least offense. Each host who would miss you counts 2 if proud and 1 otherwise, whatever they hold against you already. A tie goes to the day that takes the fewest households, and then to the earliest.
 
-A household with a fever stays home all week, whatever it owes, and nobody blames it for that. Only a day that it promised you before it fell ill is still kept. Nurse it with `help` to earn two favors and end the fever on Saturday.
+**Don't count on the sick.** A household with a fever stays home all week, whatever it owes, apart from a day that it promised you before it fell ill. Nursing it with `help` earns two favors and ends the fever on Saturday.
 
-Book a crop ahead, so that you don't mow without knowing who'll stack. Those who promise will come whatever happens, but each promise takes 1 off their goodwill until then. A booked week can go to nothing else unless you cancel, and that lets the crew down, unless you booked in the same week.
+**Plan for your crops.** Clear the field early, since wheat is only sown in spring. Book the hay ahead, so that you don't mow without knowing who'll stack. Those who promise will come, but each promise takes 1 off their goodwill toward you until then. A booked week can go to nothing else unless you cancel. That lets the crew down, unless you made the booking in the same week.
 
-## What's proved
-The numbers are those of the rules in NOTES.md. The *roster* is the game's own list of who works where on each day of the week. A household that pleads a chore at a party goes on it too, as staying home that day.
+## What's proved, and what's only tested
+`stet prove --thorough` checks the proofs, which hold for every village and every game. `stet test --thorough --scripts` runs the tests, which try many games but not all.
 
-Three things are only tested, whatever the rule:
-- That a line you type makes the move that you meant, with the job, day and households that you named. That includes `call` holding a booked party, and `cancel` calling one off.
-- That the diary and the screens tell what happened, and that every party and visit in the diary was on the roster.
-- That goodwill adds up as NOTES.md says.
+The *roster*, below, is the game's own list of who is where on each day of the week. A household that pleads a chore goes on it too, as staying home.
 
-| Rule | Proved | Only tested |
-|-|-|-|
-| 1. One place a day | The roster never has anyone in two places on one day, and the game never tries to put someone on it twice. When a party goes on the roster, its whole crew does. A household that's on it says no to any other party that day. | |
-| 2. Full crews, in order | A day's work finishes a stage exactly when it's the next one and the roster has its whole crew there, each able to do their part. No farm has a later stage without the earlier ones, and you can't do a party's stage alone. A crew is gathered only from its hosts and those who said yes. | That each day's work is judged by the right farm, roster and learned trades. That a stage waits for its season. |
-| 3. Real reasons | Each household that's asked to a party replies once. Every refusal has a reason that's true by what the household knows: other work or a chore that day, favors that the host hasn't returned, an absence or a letting down that it holds against the host, or the earliest week that it has promised you. One that has pleaded a chore to a host names that host exactly when it's answering you, and would otherwise have come. | That what it knows matches what happened, including which host it told first. Which of its chores count when you book ahead. |
-| 4. Help is remembered | No line that you type makes anyone forget a favor. After each week, every household that worked at another's party has gained a favor there, and so have you wherever you helped or lent. Each favor adds at least 1 to the receiver's goodwill, and lowers nobody's goodwill toward the giver. | How many favors a deed earns. That a whole week of helping never leaves you worse liked than a week of rest. |
-| 5. A true diary | Just who counts as absent from a party: exactly those who said no (or you, who are always asked), owe the host a favor, have no fever, and are at no work party on that day's roster. | The diary itself. That the host then remembers those absences, and no others. |
-| 6. You can always finish | A household that isn't on that day's roster and has no fever always says yes if it owes you six favors, plus one for each day that it has promised you. Resting and helping are never turned down in a week with no booking, and a booking can always be called off. | That a full crew is then made of the willing, and that the farm can be finished. |
-| 7. Looking is free | A line that isn't understood, or that only looks around, changes nothing. Booking and calling off never take the week. Any other line either changes nothing, or takes exactly one week and is answered under the diary's heading. | Which lines count as mistyped, or as looking around. |
-| 8. Promises are kept | In a booked week, all who promised are on the roster unless you call them off, and the neighbors' parties give their households no other work that day. Holding the party is the only move that week, and is never turned down. It has just the crew that was booked, and each of their households gains a favor. | That the stage then gets built: that the crew is full, and that the stage is next and in season. Which bookings are turned down, apart from those that aren't one to four weeks ahead. |
-| 9. Promises end | A booking ends when its week is over or its job is called off. Neither ends any other booking. | That a promise costs no goodwill once its booking has ended. Who is let down, and what that costs. |
-| 10. Trying a booking is free | A booking that's turned down changes nothing. Making one changes only the bookings and the diary, and so does calling off a job whose bookings were all made this week. | That this week's bookings still cost nothing to call off if the job also has an older one. |
-| 11. No blame for a fever | A household with a fever never counts as absent. If it began the week with one, nobody holds a new absence against it afterward, whatever you did that week, even nursing it. | That its debts stand, and that an earlier absence fades as usual. |
-| 12. A fever means no | A household with a fever says no to every party that it's asked to for this week. It gives the fever as its reason, unless it's on that day's roster already. It's in none of the crews that the neighbors announce, and promises you no week that its fever will last until. | That it can promise a later week while it's still ill. |
-| 13. Well before it comes | A fever never outlasts the week that its household expected, and is never followed straight away by another. By rule 12, any week that it promises is after that. | That the board then shows it to be well, and that nursing ends a fever sooner. |
-| 14. The least offense | If any day gives a full crew, so does the best day, and by the game's own count of offense, no day with a full crew gives less. A booked party keeps its booked day. | That this count matches who then misses you, and how proud they are. How ties are broken. |
+### Proved
+- **Nobody is in two places.** The roster never has anyone twice on one day. A party's whole crew goes on it, and a household that's on it says no to any other party that day.
+- **Stages need a full crew, and come in order.** A day's work finishes a stage exactly when it's the next one and the roster has its whole crew there, each able to do their part. A crew is gathered only from its hosts and those who said yes, and you can't do a party's stage alone.
+- **Refusals have real reasons.** Each household that's asked replies once, and any reason that it gives is true by what it knows. One that has already pleaded a chore says whom it told exactly when it's answering you and would otherwise have come.
+- **Help is remembered.** Whoever works at another's party, helps or lends gains a favor there, and no line that you type makes anyone forget one. A favor adds at least 1 to the receiver's goodwill, and lowers nobody's goodwill toward the giver.
+- **Only the right households count as absent.** They are exactly those who said no (or you, who are always asked), owe the host a favor, have no fever, and are at no work party on that day's roster.
+- **You're never left without a move.** Resting and helping are never turned down in a week with no booking, and a booking can always be called off. A household that's free and well says yes if it owes you six favors, plus one for each day that it has promised you.
+- **Looking is free.** A line that isn't understood, or that only looks around, changes nothing. Booking and calling off never take the week. Any other line either changes nothing or takes exactly one week.
+- **Promises are kept.** In a booked week, all who promised are on the roster unless you call them off. Holding the party is the only move, and is never turned down. It has just the crew that was booked, and each of their households gains a favor.
+- **Bookings end, and are free to try.** A booking is for one to four weeks ahead, and ends just when its week is over or its job is called off. One that's turned down changes nothing. Making one changes only the bookings and the diary, and so does calling off a job whose bookings were all made this week.
+- **A fever means no, and brings no blame.** A household with a fever says no to every party that week, and promises no week that the fever will last until. Nobody holds a new absence against it, even if you nurse it. A fever never outlasts the week that its household expected, and is never followed straight away by another.
+- **The best day offends least.** If any day gives a full crew, so does the best day. By the game's own count of offense, no day with a full crew gives less.
 
-Rule 8 comes before rule 12: a household that has promised a day comes even if it has caught a fever since.
-
-## What's checked as it runs
-Apart from a household's answer and putting someone on the roster, the game isn't proved never to stop on a bug. It stops, and doesn't carry on wrongly, if a household has no farm or is credited with helping itself, if a building would start over, if a fever would take less than the whole week, if there's nothing to choose from for a chore, a day or a crew, if a party is held that wasn't booked or has no place for you, or if a number or an index is out of range.
-
-## What's only tested
-- That the diary is true. Generated games are audited week by week, against books kept from the diary. The books cover every farm's stages, who turned up, the move that was typed, lessons and loans, each booking and calling off, and the week and work of each favor and absence that a household remembers. They also check that nobody pleads a chore after you've ended it, or has it again the next week.
-- That you're shown the truth: the words of each kind of entry and refusal, each page of the diary, the board, the list of neighbors, the `farm` screen, and that `ask` foretells what a call brings.
-- That a hint about a job leads to the work, or to what stands in its way.
-- That a full crew is found whenever the willing could make one.
-- That the farm can be finished after a bad start, even one that leaves you owing every household.
-- That a command with a word too many, or a word cut too short, isn't taken for a move, and that three letters are enough for any word.
-- When memories fade, crops spoil and tools come back, and that the board warns you before a crop spoils.
+### Only tested
+The tests replay fixed games, including the one above. They also play generated games, and audit each week against separate books that are kept from the diary. These things rest on those tests alone:
+- The farm can be finished after a bad start, even one that leaves you owing every household.
+- A line makes the move that you meant, and a mistyped one isn't taken for a move.
+- The diary, the board and the other screens tell the truth, and `ask` foretells what a call brings. A hint leads to the work, or to what stands in its way.
+- What a household knows matches what happened, including whom it missed, who let it down, and which host it first pleaded to.
+- Goodwill adds up as it should. Each deed earns the right number of favors, a promise costs nothing once its booking has ended, and a week of helping never leaves you worse liked than a week of rest.
+- A full crew is found whenever the willing could make one. Its work is judged by the right farm, roster and trades, and waits for its season.
+- The right bookings are turned down, the right chores count against them, and a booked party gets its stage built. This week's booking is free to call off even if the job has an older one.
+- The count of offense matches who then misses you, and ties for the best day are broken as described above.
+- Grudges fade, chores end, crops spoil and tools come back on time. Nursing ends a fever, and a fever cancels no debt.
 
 Nothing checks the picture on the `farm` screen, apart from its size.
+
+The game as a whole isn't proved never to stop on a bug. It checks its own assumptions as it runs, such as that every household has a farm and that no number overflows, and it stops if one fails.

@@ -88,6 +88,23 @@ test "an absence isn't shown under a party that the player was at" with scenario
   })
 }
 
+const readme: [u8] = embed "../README.md"
+
+test "the README's example runs as shown" with scenarios {
+  text = readme.utf8_lossy()
+  example = text.split_text("```").get(1) else panic("there's no example")
+  typed = example.lines().filter_map(line => line.strip_prefix("> "))
+  printed = example.lines().filter(line => not line.starts_with("> ")).join("\n")
+  with_game(() => {
+    output = run_command("--seed 1", input: "{typed.join("\n")}\n").stdout
+    var rest = output[..]
+    for excerpt in printed.split_text("...") {
+      expect rest.contains(excerpt)
+      rest = rest.cut_text(excerpt).1 else panic("it was just found")
+    }
+  })
+}
+
 // Whole games, each with exactly what it prints.
 const games = embed "games/"
 
