@@ -96,14 +96,14 @@ The *roster*, below, is the game's own list of who is where on each day of the w
 - **Looking is free.** A line that isn't understood, or that only looks around, changes nothing. Booking and calling off never take the week. Any other line either changes nothing or takes exactly one week.
 - **Promises are kept.** In a booked week, all who promised are on the roster unless you call them off. Holding the party is the only move, and is never turned down. It has just the crew that was booked, and each of their households gains a favor.
 - **Bookings end, and are free to try.** A booking is for one to four weeks ahead, and ends just when its week is over or its job is called off. One that's turned down changes nothing. Making one changes only the bookings and the diary, and so does calling off a job whose bookings were all made this week.
-- **A fever means no, and brings no blame.** A household with a fever says no to every party that week, and promises no week that the fever will last until. Nobody holds a new absence against it, even if you nurse it. A fever never outlasts the week that its household expected, and is never followed straight away by another.
+- **A fever means no, and brings no blame.** A household with a fever says no to every party that it's asked to for that week, and promises no week that the fever will last until. Nobody holds a new absence against it, even if you nurse it. A fever never outlasts the week that its household expected, and is never followed straight away by another.
 - **The best day offends least.** If any day gives a full crew, so does the best day. By the game's own count of offense, no day with a full crew gives less.
 
 ### Only tested
 The tests replay fixed games, including the one above. They also play generated games, and audit each week against separate books that are kept from the diary. These things rest on those tests alone:
 - The farm can be finished after a bad start, even one that leaves you owing every household.
 - A line makes the move that you meant, and a mistyped one isn't taken for a move.
-- The diary, the board and the other screens tell the truth, and `ask` foretells what a call brings. A hint leads to the work, or to what stands in its way.
+- Every party and visit in the diary was on the roster. The diary, the board and the other screens tell the truth, and `ask` foretells what a call brings. A hint leads to the work, or to what stands in its way.
 - What a household knows matches what happened, including whom it missed, who let it down, and which host it first pleaded to.
 - Goodwill adds up as it should. Each deed earns the right number of favors, a promise costs nothing once its booking has ended, and a week of helping never leaves you worse liked than a week of rest.
 - A full crew is found whenever the willing could make one. Its work is judged by the right farm, roster and trades, and waits for its season.

@@ -12,7 +12,7 @@ pub type Task =
   | odd_jobs
   | loan(Tool)
 
-// One person's work for one day.
+// Where one person is for one day, and what for.
 pub data Shift { person: Person, day: Day, farm: Household, task: Task, role: Skill = :hand }
 
 pub fn Shift.is_at(self, farm: Household, stage: Stage, day: Day) -> Bool {
