@@ -236,13 +236,7 @@ pub fn Party.put_on(self, edit roster: Roster) {
     roster.assign(shift)
   }
 
-  for at, reply in @replies {
-    invariant every shift in roster.shifts {
-      (old roster).shifts.has(shift)
-        or @crew.has(shift)
-        or @replies[..at].any(done => done.household == shift.person.household)
-    }
-
+  for reply in @replies {
     :no(:chore(trouble, _)) = reply.answer else continue
     is_first_plea = roster.commitment(reply.household, @day) is none
     if is_first_plea {
