@@ -43,6 +43,12 @@ pub fn Scales.total(self) -> Int {
   @trust + @owed + @kinship + @company - @promises - @grudge - @chore
 }
 
+// Whether each weight is small enough that their total can't overflow.
+spec fn Scales.can_be_added(self) -> Bool {
+  weights = [@trust, @owed, @kinship, @company, @promises, @grudge, @chore]
+  weights.all(weight => -(1 << 57) <= weight <= (1 << 57))
+}
+
 pub fn Situation.trouble_on(self, household: Household, day: Day) -> Trouble? {
   chore = try @chores.get(household)
   if chore.falls_on(day) { chore.trouble } else { none }
@@ -54,6 +60,8 @@ pub fn Situation.has_fever(self, household: Household) -> Bool {
 
 // With no day, this leaves out the household's chores. A fever is never weighed.
 pub fn Situation.weigh(self, guest: Household, host: Household, day: Day?) -> Scales {
+  claim result.can_be_added()
+
   is_newcomer = host == :newcomer
   has_helped_kin =
     Household.all.any(kin => @kinship.are_kin(guest, kin) and @memory.owes(kin, host) > 0)
